@@ -1,0 +1,35 @@
+// Pictures, and what a scan records besides its pixels.
+
+// With sides of this size, positions in fixed point fit an Int. It's 22 m at 1200 dpi.
+pub const max_side = 1 << 20
+
+pub type Side = Int where 1 <= it <= max_side
+
+// Gray, gray and alpha, RGB, or RGB and alpha.
+pub type Channels = Int where 1 <= it <= 4
+
+pub data Shape { width: Side, height: Side, channels: Channels }
+
+pub fn Shape.row_size(self) -> Size { @width * @channels }
+
+pub fn Shape.sample_count(self) -> Size { @width * @channels * @height }
+
+// The samples go row by row from the top, with each pixel's channels together.
+pub data Picture { shape: Shape, samples: List<u8> } where samples.size == shape.sample_count()
+
+// Returns the samples of the rows from `top` up to `bottom`.
+pub fn Picture.rows(self, top: Int, bottom: Int) -> [u8] {
+  @samples[top * @shape.row_size()..bottom * @shape.row_size()]
+}
+
+// Pixels per meter, kept as the whole numbers that PNG stores so that nothing is ever rounded. If
+// `is_metric` is false, they only give the proportions of a pixel.
+pub data Scale { across: u32, down: u32, is_metric: Bool }
+
+// A PNG chunk that says which colors the samples stand for, such as an ICC profile.
+pub data ColorChunk { name: [u8; 4], body: List<u8> }
+
+// The facts that pass from a scan to its restored swatch unchanged.
+pub data Details { scale: Scale? = none, color_chunks: List<ColorChunk> = [] }
+
+pub data Scan { picture: Picture, details: Details }
