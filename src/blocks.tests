@@ -1,0 +1,54 @@
+import random
+import ./picture { Channels }
+
+type SmallSide = Int where 1 <= it <= 36
+
+// Returns the largest error after a round trip.
+fn largest_error(shape: Shape, scanned: [u8], limit: Limit) -> Int {
+  var restored = List.filled(scanned.size, u8(0)), largest = 0
+  decode(shape, encode(shape, scanned, limit), limit, edit restored)
+  for at, sample in scanned {
+    largest = max(largest, (Int(sample) - Int(restored[at])).abs())
+  }
+
+  largest
+}
+
+test "any band is restored to within the limit" (
+  width: SmallSide,
+  height: SmallSide,
+  channels: Channels,
+  limit: Limit,
+  contrast: u8,
+  seed: u32,
+) {
+  shape = Shape { width, height, channels }
+  var rng = random.new(seed), scanned = List<u8>()
+  base = rng.below(256 - Int(contrast))
+  for _ in 0..shape.sample_count() { scanned.push(u8(base + rng.between(0, contrast))) }
+  expect largest_error(shape, scanned, limit) <= limit
+}
+
+test "black next to white is restored to within the limit" {
+  shape = Shape { width: 19, height: 17, channels: 3 }
+  scanned = List.filled_by(shape.sample_count(), at => if at % 7 < 3 { u8(0) } else { 255 })
+  limit = each(0, 1, 100, 127, 128, 255)
+  expect largest_error(shape, scanned, limit) <= limit
+}
+
+test "a plain band takes a few bytes" {
+  shape = Shape { width: 100, height: 40, channels: 3 }
+  expect encode(shape, List.filled(shape.sample_count(), u8(77)), 0).size <= 16
+}
+
+test "a smooth slope takes under a bit a sample" {
+  shape = Shape { width: 100, height: 60, channels: 1 }
+  scanned = List.filled_by(shape.sample_count(), at => u8(at % 100 + 2 * (at / 100)))
+  expect encode(shape, scanned, 0).size * 8 < scanned.size
+}
+
+test "any input is decoded or refused" (coded: List<u8>, limit: Limit) {
+  shape = Shape { width: 18, height: 3, channels: 2 }
+  var restored = List.filled(shape.sample_count(), u8(0))
+  decode(shape, coded, limit, edit restored) catch damage { expect damage == :malformed }
+}
