@@ -26,8 +26,16 @@ pub fn Picture.rows(self, top: Int, bottom: Int) -> [u8] {
 // `is_metric` is false, they only give the proportions of a pixel.
 pub data Scale { across: u32, down: u32, is_metric: Bool }
 
-// A PNG chunk that says which colors the samples stand for, such as an ICC profile.
-pub data ColorChunk { name: [u8; 4], body: List<u8> }
+// The PNG chunks that say which colors the samples stand for.
+pub table ColorChunkKind | tag: Str {
+  gamma                  | "gAMA"
+  primaries              | "cHRM"
+  srgb                   | "sRGB"
+  icc_profile            | "iCCP"
+  code_points            | "cICP"
+}
+
+pub data ColorChunk { kind: ColorChunkKind, body: List<u8> }
 
 // The facts that pass from a scan to its restored swatch unchanged.
 pub data Details { scale: Scale? = none, color_chunks: List<ColorChunk> = [] }
