@@ -1,13 +1,6 @@
 import ./deflate
+import ./writer { chunk }
 import ./zlib { Adler }
-
-fn chunk(tag: Str, contents: [u8]) -> List<u8> {
-  var out = List<u8>()
-  out.put_be32(u32(contents.size))
-  out.extend(concat([tag, contents]))
-  out.put_be32(crc.crc32(0, out[4..]))
-  out
-}
 
 // `format` is the depth, the color type and the interlace method. `raw` has the filtered rows.
 fn png(width: u32, height: u32, format: [u8; 3], raw: [u8], extra: [u8] = []) -> List<u8> {
