@@ -1,0 +1,38 @@
+// The layout of a swatch file: a signature, the contents in Stet's binary format, and their CRC-32.
+import bytes { Bytes }
+import crc
+import ./damage { Damage }
+import ./limit { Limit }
+import ./picture { Details, Shape }
+
+const signature = "SWATCH"
+
+// Each band is a stream from the block coder.
+pub data Contents { shape: Shape, details: Details, limit: Limit, bands: List<List<u8>> }
+
+pub Contents is Bytes { is_saved = true }
+
+pub fn pack(contents: Contents) -> List<u8> {
+  body = bytes.encode(contents)
+  concat([signature, body, crc.crc32(0, body).le_bytes()])
+}
+
+pub fn unpack(file: [u8]) -> Contents fails Damage {
+  claim never panics
+
+  rest = file.strip_prefix(signature) else fail Damage.not_a_swatch
+  if rest.size < 4 { fail Damage.bad_checksum }
+  body = rest[..rest.size - 4]
+  if rest.load_le32(body.size) != crc.crc32(0, body) { fail Damage.bad_checksum }
+  bytes.try_decode<Contents>(body) else fail Damage.malformed
+}
+
+test "contents read back exactly" (contents: Contents) { expect unpack(pack(contents)) == contents }
+
+test "a file that's changed or cut short is refused" (contents: Contents, position: u16, flip: u8) {
+  var file = pack(contents)
+  at = Int(position) % file.size
+  expect unpack(file[..at]) fails _
+  file[at] ^= max(flip, 1)
+  expect unpack(file) fails _
+}
