@@ -26,6 +26,13 @@ pub fn Picture.rows(self, top: Int, bottom: Int) -> [u8] {
 // `is_metric` is false, they only give the proportions of a pixel.
 pub data Scale { across: u32, down: u32, is_metric: Bool }
 
+pub const meters_per_inch = 0.0254
+
+// Returns the scale across and down, or none if it doesn't give the picture a physical size.
+pub fn Scale.pixels_per_meter(self) -> (F64, F64)? {
+  if @is_metric and @across > 0 and @down > 0 { (F64(@across), F64(@down)) } else { none }
+}
+
 // The PNG chunks that say which colors the samples stand for.
 pub table ColorChunkKind | tag: Str {
   gamma                  | "gAMA"

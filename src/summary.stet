@@ -1,0 +1,38 @@
+// Describes a swatch file for a person.
+import ./picture { Scale, Shape, meters_per_inch }
+import ./swatch_file { Contents }
+
+const channel_names = ["gray", "gray and alpha", "RGB", "RGB and alpha"]
+
+pub fn describe(contents: Contents, file_size: Size) -> Text {
+  shape = contents.shape
+  bits = 8.0 * F64(file_size) / F64(shape.width * shape.height)
+  lines = [
+    "pixels:  {shape.width} x {shape.height}, {channel_names[shape.channels - 1]}",
+    "scale:   {describe_scale(shape, contents.details.scale)}",
+    "limit:   {Int(contents.limit).with_noun("level", "levels")} in each channel",
+    "coding:  direct blocks",
+    "file:    {Int(file_size).with_commas()} bytes, {bits.to_fixed(3)} bits a pixel",
+  ]
+
+  lines.join("\n")
+}
+
+fn describe_scale(shape: Shape, recorded: Scale?) -> Text {
+  (across, down) = recorded?.pixels_per_meter() else return "not recorded"
+  (width, height) = (1000.0 * F64(shape.width) / across, 1000.0 * F64(shape.height) / down)
+  dpi = if across == down { dpi_text(across) } else { "{dpi_text(across)} x {dpi_text(down)}" }
+  "{dpi} dpi, {width.to_fixed(1)} x {height.to_fixed(1)} mm"
+}
+
+fn dpi_text(pixels_per_meter: F64) -> Text { (pixels_per_meter * meters_per_inch).to_fixed(0) }
+
+const postcard = Shape { width: 1200, height: 1800, channels: 3 }
+
+test describe_scale {
+  postcard, Scale { across: 11811, down: 11811, is_metric: true } => "300 dpi, 101.6 x 152.4 mm"
+  postcard, Scale { across: 11811, down: 23622, is_metric: true } => "300 x 600 dpi, 101.6 x 76.2 mm"
+  postcard, Scale { across: 1, down: 1, is_metric: false } => "not recorded"
+  postcard, Scale { across: 0, down: 1, is_metric: true } => "not recorded"
+  postcard, none => "not recorded"
+}

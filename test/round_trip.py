@@ -1,0 +1,31 @@
+#!/usr/bin/env python3
+"""Runs the built program, $PROGRAM, and checks what it writes with a separate PNG reader."""
+import os
+import random
+import subprocess
+
+import plain_png
+
+SCALE = (11811, 23622)
+
+
+def run(*arguments):
+    command = [os.environ["PROGRAM"], *arguments]
+    return subprocess.run(command, check=True, stdout=subprocess.PIPE, text=True).stdout
+
+
+def round_trip(rows, channels, limit):
+    """Checks the restored pixels, size and scale, and returns what encode printed."""
+    plain_png.write("scan.png", rows, channels, SCALE)
+    summary = run("encode", "scan.png", "scan.swatch", "--limit", str(limit))
+    run("restore", "scan.swatch", "restored.png")
+    assert plain_png.size_and_scale("restored.png") == plain_png.size_and_scale("scan.png")
+    pairs = zip(b"".join(rows), b"".join(plain_png.read_rows("restored.png")), strict=True)
+    assert max(abs(a - b) for a, b in pairs) <= limit
+    return summary
+
+
+rng = random.Random(1)
+for channels, limit in [(1, 0), (2, 1), (3, 4), (4, 40)]:
+    noise = [rng.randbytes(61 * channels) for _ in range(300)]
+    assert "direct blocks" in round_trip(noise, channels, limit)
