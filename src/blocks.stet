@@ -2,18 +2,20 @@
 //
 // A band is one stream from the range coder. For each row of blocks, it has how each block is
 // coded, and then the corrections in ordinary row order, so that every pixel can use those above
-// it.
+// it. `expected` is the band as the repeat draws it, or none for direct block coding.
 import ./damage { Damage }
 import ./entropy { Decoder, Encoder, Odds }
-import ./limit { Correction, Limit, correction }
+import ./limit { Correction, Limit, correction, is_within }
 import ./picture { Shape }
 import ./predictor { Predictor }
 
 pub const block_side = 16
 
 type Kind =
-  | flat    // One color meets the limit everywhere.
+  | clean   // The repeat meets the limit everywhere.
+  | patch   // Each sample is predicted from the repeat, and corrected.
   | direct  // Each sample is predicted from its neighbors, and corrected.
+  | flat    // One color meets the limit everywhere.
 
 type Color = [u8; 4]
 
@@ -31,20 +33,22 @@ fn block_area(shape: Shape, left: Int, top: Int) -> Area {
   }
 }
 
-pub simd fn encode(shape: Shape, scanned: [u8], limit: Limit) -> List<u8> {
+pub simd fn encode(shape: Shape, scanned: [u8], expected: [u8]?, limit: Limit) -> List<u8> {
   require scanned.size == shape.sample_count()
 
   var encoder = Encoder.new(), headers = Headers.new(shape), predictor = Predictor.new(shape, limit)
   for top in 0..shape.height by block_side {
     var blocks = List<Block>()
     for left in 0..shape.width by block_side {
-      block = choose(shape, scanned, block_area(shape, left, top), headers.last.color, limit)
+      area = block_area(shape, left, top)
+      block = choose(shape, scanned, expected, area, headers.last.color, limit)
       headers.put(edit encoder, block)
       blocks.push(block)
     }
 
     for y in top..min(top + block_side, shape.height) {
-      row = scanned[y * shape.row_size()..(y + 1) * shape.row_size()]
+      row = row_of(shape, scanned, y)
+      if expected is some(samples) { predictor.set_expected(row_of(shape, samples, y)) }
       restore_row(shape, blocks, edit predictor, (sample, predicted, edit odds) => {
         steps = correction(row[sample], predicted, limit)
         encoder.put(edit odds, steps)
@@ -58,7 +62,7 @@ pub simd fn encode(shape: Shape, scanned: [u8], limit: Limit) -> List<u8> {
   encoder.finish()
 }
 
-pub simd fn decode(shape: Shape, coded: [u8], limit: Limit, edit restored: [u8]) {
+pub simd fn decode(shape: Shape, coded: [u8], expected: [u8]?, limit: Limit, edit restored: [u8]) {
   require restored.size == shape.sample_count()
 
   var decoder = Decoder.new(coded)
@@ -67,7 +71,12 @@ pub simd fn decode(shape: Shape, coded: [u8], limit: Limit, edit restored: [u8])
   for top in 0..shape.height by block_side {
     var blocks = List<Block>()
     for _ in 0..shape.width by block_side { blocks.push(headers.get(edit decoder)) }
+    if expected is none and blocks.any(block => block.kind is :clean | :patch) {
+      fail Damage.malformed
+    }
+
     for y in top..min(top + block_side, shape.height) {
+      if expected is some(samples) { predictor.set_expected(row_of(shape, samples, y)) }
       restore_row(shape, blocks, edit predictor, (_, _, edit odds) => {
         Correction.of(decoder.get(edit odds)) else fail Damage.malformed
       })
@@ -80,6 +89,10 @@ pub simd fn decode(shape: Shape, coded: [u8], limit: Limit, edit restored: [u8])
   decoder.finish()
 }
 
+fn row_of(shape: Shape, samples: [u8], y: Int) -> [u8] {
+  samples[y * shape.row_size()..(y + 1) * shape.row_size()]
+}
+
 inline fn restore_row<E>(
   shape: Shape,
   blocks: [Block],
@@ -90,22 +103,65 @@ inline fn restore_row<E>(
     left = column * block_side
     right = min(left + block_side, shape.width)
     match block.kind {
+      :clean => predictor.keep_expected(left, right)
+      :patch => predictor.restore(:repeat, left, right, correct)
+      :direct => predictor.restore(:neighbors, left, right, correct)
       :flat => for x in left..right {
         for channel in 0..shape.channels {
           predictor.keep(x * shape.channels + channel, block.color[channel])
         }
       }
-      :direct => predictor.restore(left, right, correct)
     }
   }
 }
 
-fn choose(shape: Shape, scanned: [u8], area: Area, last_color: Color, limit: Limit) -> Block {
+fn choose(
+  shape: Shape,
+  scanned: [u8],
+  expected: [u8]?,
+  area: Area,
+  last_color: Color,
+  limit: Limit,
+) -> Block {
+  if expected is some(samples) and is_clean(shape, scanned, samples, area, limit) {
+    return Block { kind: :clean, color: last_color }
+  }
+
   if flat_color(shape, scanned, area, last_color, limit) is some(color) {
     return Block { kind: :flat, color }
   }
 
-  Block { kind: :direct, color: last_color }
+  is_patch = expected is some(samples) and does_repeat_help(shape, scanned, samples, area)
+  Block { kind: if is_patch { :patch } else { :direct }, color: last_color }
+}
+
+fn Area.row(self, shape: Shape, samples: [u8], y: Int) -> [u8] {
+  row_of(shape, samples, y)[@left * shape.channels..@right * shape.channels]
+}
+
+fn is_clean(shape: Shape, scanned: [u8], expected: [u8], area: Area, limit: Limit) -> Bool {
+  every y in area.top..area.bottom {
+    is_within(area.row(shape, expected, y), area.row(shape, scanned, y), limit)
+  }
+}
+
+// Compares rough versions of the two predictions, which is far quicker than coding the block twice.
+simd fn does_repeat_help(shape: Shape, scanned: [u8], expected: [u8], area: Area) -> Bool {
+  var alone = 0, direct = 0, patched = 0
+  for y in area.top..area.bottom {
+    (row, above) = (area.row(shape, scanned, y), area.row(shape, scanned, max(y - 1, 0)))
+    (model, model_above) = (area.row(shape, expected, y), area.row(shape, expected, max(y - 1, 0)))
+    for at in shape.channels..row.size {
+      left = at - shape.channels
+      bend = 2 * i32(row[at]) - i32(row[left]) - i32(above[at])
+      model_bend = 2 * i32(model[at]) - i32(model[left]) - i32(model_above[at])
+      alone += 2 * (i32(row[at]) - i32(model[at])).abs()
+      direct += bend.abs()
+      patched += (bend - model_bend).abs()
+    }
+  }
+
+  min(alone, patched) <= direct
 }
 
 // Returns a color that meets the limit all over the area, as like the last one as it can be.

@@ -1,4 +1,4 @@
-// Predicts each sample of a band from the samples that have already been restored.
+// Predicts each sample of a band from those that have already been restored, and from the repeat.
 //
 // The encoder and the decoder run this same code on the same restored samples, so they make the
 // same predictions. It only uses float operations that IEEE 754 defines exactly.
@@ -25,7 +25,10 @@ const activity_levels = [0, 1, 2, 3, 5, 7, 10, 14, 19, 26, 36, 50, 72, 108, 164,
 const level_of_activity: [u8; 256] =
   arrays.filled_by(activity => { u8(activity_levels.count(level => level <= activity) - 1) })
 
-// What's been learned about one channel.
+// What a prediction starts from. Its neighbors' differences from that are then weighed and added.
+pub type Basis = neighbors | repeat
+
+// What's been learned about one channel, on one basis.
 type Learner { weights: [F32; taps], odds: [Odds; 16] }
 
 fn Learner.new() -> Learner { Learner { weights: [0.0; taps], odds: [Odds.new(); 16] } }
@@ -37,6 +40,7 @@ pub type Predictor {
   is_top_row: Bool,
   learners: List<Learner>,
   // Each of these holds two finished rows and then the current one.
+  expected: List<i16>,
   restored: List<i16>,
   step_sizes: List<i16>,
 }
@@ -48,13 +52,28 @@ pub fn Predictor.new(shape: Shape, limit: Limit) -> Predictor {
     limit,
     stride,
     is_top_row: true,
-    learners: List.filled(shape.channels, Learner.new()),
+    learners: List.filled(Basis.all.size * shape.channels, Learner.new()),
+    expected: List.filled(3 * stride, i16(0)),
     restored: List.filled(3 * stride, i16(0)),
     step_sizes: List.filled(3 * stride, i16(0)),
   }
 }
 
 fn Predictor.row_start(self) -> Int { 2 * @stride + left_margin * @shape.channels }
+
+// Gives the samples that the repeat has for the current row.
+pub simd fn Predictor.set_expected(edit self, samples: [u8]) {
+  start = @row_start()
+  edit row = @expected[start..start + samples.size]
+  for at, sample in samples { row[at] = i16(sample) }
+}
+
+// Restores the pixels from `left` up to `right` in the current row as the repeat has them.
+pub inline fn Predictor.keep_expected(edit self, left: Int, right: Int) {
+  (from, to) = (@row_start() + left * @shape.channels, @row_start() + right * @shape.channels)
+  @restored[from..to].copy_from(@expected[from..to])
+  @step_sizes[from..to].fill(0)
+}
 
 // Records a sample of the current row that needs no correction.
 pub inline fn Predictor.keep(edit self, sample: Int, value: u8) {
@@ -67,6 +86,7 @@ pub inline fn Predictor.keep(edit self, sample: Int, value: u8) {
 // place in the row, its prediction and the odds to code it by, and returns its correction.
 pub inline fn Predictor.restore<E>(
   edit self,
+  basis: Basis,
   left: Int,
   right: Int,
   correct: fn(Int, u8, edit Odds) -> Correction fails E,
@@ -85,15 +105,20 @@ pub inline fn Predictor.restore<E>(
     for channel in 0..channels {
       sample = x * channels + channel
       at = start + sample
-      center = (F32(@restored[at - west]) + F32(@restored[at - north])) * 0.5
+      center = match basis {
+        :neighbors => (F32(@restored[at - west]) + F32(@restored[at - north])) * 0.5
+        :repeat => F32(@expected[at])
+      }
+
       var inputs = [F32(0); taps], activity = 3 * last_steps
       for k in 0..6 {
-        inputs[k] = F32(@restored[at - reach[k]]) - center
+        origin = if basis is :repeat { F32(@expected[at - reach[k]]) } else { center }
+        inputs[k] = F32(@restored[at - reach[k]]) - origin
         activity += Int(@step_sizes[at - reach[k]]) * if k < 2 { 2 } else { 1 }
       }
 
       (inputs[6], inputs[7]) = (last_error, earlier_error)
-      edit learner = @learners[channel]
+      edit learner = @learners[Int(basis) * channels + channel]
       predicted = u8((center + 0.5 + dot(learner.weights, inputs)).to_int_clamped(0, 255))
       level = level_of_activity[min(activity, 255)]
       steps = correct(sample, predicted, edit learner.odds[level])
@@ -127,6 +152,7 @@ pub fn Predictor.copy_row(self, edit out: [u8]) {
 }
 
 pub fn Predictor.next_row(edit self) {
+  scroll(edit @expected, @shape.channels, @is_top_row)
   scroll(edit @restored, @shape.channels, @is_top_row)
   scroll(edit @step_sizes, @shape.channels, @is_top_row)
   @is_top_row = false

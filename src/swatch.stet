@@ -31,12 +31,12 @@ fn is_faithful(restored: Scan, scan: Scan, limit: Limit) -> Bool {
 }
 
 fn direct_file(scan: Scan, limit: Limit) -> List<u8> {
-  coded = bands.encode(scan.picture, limit)
+  coded = bands.encode(scan.picture, none, limit)
   pack(Contents { shape: scan.picture.shape, details: scan.details, limit, bands: coded })
 }
 
 pub fn restore(file: [u8]) -> Scan {
   contents = unpack(file)
-  picture = bands.decode(contents.shape, contents.bands, contents.limit)
+  picture = bands.decode(contents.shape, contents.bands, none, contents.limit)
   Scan { picture, details: contents.details }
 }
