@@ -2,6 +2,7 @@
 // shaded. Drawing it uses only integers, so that every machine draws the same pixels.
 import ./grid { Grid, least_spacing }
 import ./picture { Picture, Shape }
+import ./vector { Vector, inverse }
 
 // Places in the tile are counted in 65,536ths of its pixels.
 pub const place_bits = 16
@@ -16,6 +17,15 @@ pub const max_shading = (4 << shading_bits) - 1
 // How far a step of one pixel in the picture moves across and down the tile.
 pub data Step { across: i32, down: i32 }
 pub data Layout { right: Step, down: Step }
+
+// Returns the two moves in the picture that each cross the tile once, if there are such moves.
+pub fn Layout.directions(self, tile_width: Int, tile_height: Int) -> (Vector, Vector)? {
+  (width, height) = (F64(tile_width << place_bits), F64(tile_height << place_bits))
+  inverse(
+    Vector { x: F64(@right.across) / width, y: F64(@right.down) / height },
+    Vector { x: F64(@down.across) / width, y: F64(@down.down) / height },
+  )
+}
 
 // The tile's opposite edges join. The warp has a layer for each of the tile's axes, and the shading
 // has one for each channel.

@@ -1,6 +1,7 @@
 // Describes a swatch file for a person.
 import ./picture { Scale, Shape, meters_per_inch }
 import ./swatch_file { Contents }
+import ./vector { Vector }
 
 const channel_names = ["gray", "gray and alpha", "RGB", "RGB and alpha"]
 
@@ -11,12 +12,36 @@ pub fn describe(contents: Contents, file_size: Size) -> Text {
     "pixels:  {shape.width} x {shape.height}, {channel_names[shape.channels - 1]}",
     "scale:   {describe_scale(shape, contents.details.scale)}",
     "limit:   {Int(contents.limit).with_noun("level", "levels")} in each channel",
-    "coding:  direct blocks",
+    "coding:  {describe_coding(contents)}",
     "file:    {Int(file_size).with_commas()} bytes, {bits.to_fixed(3)} bits a pixel",
   ]
 
   lines.join("\n")
 }
+
+fn describe_coding(contents: Contents) -> Text {
+  repeat = contents.repeat else return "direct blocks"
+  (across, down) = repeat.layout.directions(repeat.tile_width, repeat.tile_height)
+    else return "a repeat with no area, and patches"
+
+  parts = [
+    "tile {repeat.tile_bytes().with_commas()}",
+    "warp {Int(repeat.warp.coded.size).with_commas()}",
+    "shading {Int(repeat.shading.coded.size).with_commas()}",
+    "patches {contents.bands.sum(band => band.size).with_commas()}",
+  ]
+
+  "a repeat of {describe_direction(across)} by {describe_direction(down)}\nbytes:   {parts.join(", ")}"
+}
+
+// The angle is clockwise from the right, in whole tenths so that it's never shown as -0.0.
+fn describe_direction(direction: Vector) -> Text {
+  tenths = (10.0 * direction.y.atan2(direction.x).to_degrees()).round().to_int_clamped()
+  "{direction.length().to_fixed(1)} px at {(F64(tenths) / 10.0).to_fixed(1)} degrees"
+}
+
+expect describe_direction(Vector { x: 30.0, y: -0.001 }) == "30.0 px at 0.0 degrees"
+expect describe_direction(Vector { x: -3.0, y: 4.0 }) == "5.0 px at 126.9 degrees"
 
 fn describe_scale(shape: Shape, recorded: Scale?) -> Text {
   (across, down) = recorded?.pixels_per_meter() else return "not recorded"

@@ -1,7 +1,9 @@
 // Turns a scan into a swatch file, and back.
 import ./bands
+import ./coded_repeat { CodedRepeat }
 import ./limit { Limit, is_within, meets_limit }
 import ./picture { Scan }
+import ./repeat { Loom }
 import ./swatch_file { Contents, pack, unpack }
 
 pub fn encode(scan: Scan, limit: Limit) -> List<u8> {
@@ -9,7 +11,7 @@ pub fn encode(scan: Scan, limit: Limit) -> List<u8> {
   // with the scan before it's returned.
   claim restores(result, scan, limit)
 
-  file = direct_file(scan, limit)
+  file = file_with(scan, none, limit)
   if not restores(file, scan, limit) { panic("the coded swatch doesn't match the scan") }
   file
 }
@@ -30,13 +32,21 @@ fn is_faithful(restored: Scan, scan: Scan, limit: Limit) -> Bool {
     and is_within(restored.picture.samples, scan.picture.samples, limit)
 }
 
-fn direct_file(scan: Scan, limit: Limit) -> List<u8> {
-  coded = bands.encode(scan.picture, none, limit)
-  pack(Contents { shape: scan.picture.shape, details: scan.details, limit, bands: coded })
+// Codes the scan against a repeat, or directly if there's none.
+fn file_with(scan: Scan, coded: CodedRepeat?, limit: Limit) -> List<u8> {
+  shape = scan.picture.shape
+
+  // The patches have to correct the tile as it will be decoded, and not as it was before coding.
+  repeat = coded?.decode(shape) catch _ { panic("a repeat that was just coded can be decoded") }
+  loom = if repeat is some(decoded) { some(Loom.new(decoded, shape)) } else { none }
+  patches = bands.encode(scan.picture, loom, limit)
+  pack(Contents { shape, details: scan.details, limit, repeat: coded, bands: patches })
 }
 
 pub fn restore(file: [u8]) -> Scan {
   contents = unpack(file)
-  picture = bands.decode(contents.shape, contents.bands, none, contents.limit)
+  repeat = contents.repeat?.decode(contents.shape)
+  loom = if repeat is some(decoded) { some(Loom.new(decoded, contents.shape)) } else { none }
+  picture = bands.decode(contents.shape, contents.bands, loom, contents.limit)
   Scan { picture, details: contents.details }
 }

@@ -1,5 +1,8 @@
+import crc
 import random
+import ./grid { Grid, Value }
 import ./picture { Channels, Details, Picture, Scale, Shape }
+import ./repeat { Layout, Repeat, Step, max_shading }
 
 type SmallSide = Int where 1 <= it <= 24
 
@@ -28,6 +31,56 @@ test "any scan is restored to within the limit, with its size and scale" (
 ) {
   scan = Scan { picture: noise(Shape { width, height, channels }, seed), details }
   expect_restored(encode(scan, limit), scan, limit)
+}
+
+// A repeat that has nothing to do with any scan.
+fn wild_repeat(shape: Shape, layout: Layout, warp: [Value; 8], seed: u32) -> Repeat {
+  var rng = random.new(seed), shading = Grid.filled(shape, 32, shape.channels, 0)
+  for edit value in shading.values { value = Value(rng.between(0, max_shading)) }
+  Repeat {
+    tile: noise(Shape { width: 5, height: 3, channels: shape.channels }, seed),
+    layout,
+    warp: Grid { spacing: 32, columns: 2, layers: 2, values: copy warp[..] },
+    shading,
+  }
+}
+
+test "the limit is met however wrong the repeat is" (
+  side: SmallSide,
+  channels: Channels,
+  layout: Layout,
+  warp: [Value; 8],
+  limits: (Limit, Limit),
+  seed: u32,
+) {
+  shape = Shape { width: side, height: 18, channels }
+  scan = Scan { picture: noise(shape, seed), details: Details {} }
+  coded = CodedRepeat.of(wild_repeat(shape, layout, warp, seed), limits.0)
+  expect_restored(file_with(scan, coded, limits.1), scan, limits.1)
+}
+
+test "a forged file with a right checksum is restored or refused" (
+  position: u16,
+  byte: u8,
+  seed: u32,
+) {
+  shape = Shape { width: 20, height: 6, channels: 3 }
+  layout = Layout {
+    right: Step { across: 70_000, down: 900 },
+    down: Step { across: -900, down: 60_000 },
+  }
+
+  repeat = wild_repeat(shape, layout, [0, 1, 2, 3, 4, 5, 6, 7], seed)
+  scan = Scan {
+    picture: Picture { shape, samples: Loom.new(repeat, shape).rows(0, 6) },
+    details: Details {},
+  }
+
+  var file = file_with(scan, CodedRepeat.of(repeat, 3), 1)
+  body_end = file.size - 4
+  file[6 + Int(position) % (body_end - 6)] = byte
+  file.store_le32(body_end, crc.crc32(0, file[6..body_end]))
+  _ = restore(file) catch damage { expect damage == :malformed }
 }
 
 test "a scan that ends at or near the end of a band" {

@@ -1,14 +1,20 @@
 // The layout of a swatch file: a signature, the contents in Stet's binary format, and their CRC-32.
 import bytes { Bytes }
 import crc
+import ./coded_repeat { CodedRepeat }
 import ./damage { Damage }
 import ./limit { Limit }
 import ./picture { Details, Shape }
 
 const signature = "SWATCH"
 
-// Each band is a stream from the block coder.
-pub data Contents { shape: Shape, details: Details, limit: Limit, bands: List<List<u8>> }
+pub data Contents {
+  shape: Shape,
+  details: Details,
+  limit: Limit,
+  repeat: CodedRepeat?,  // This is none for direct block coding.
+  bands: List<List<u8>>,
+}
 
 pub Contents is Bytes { is_saved = true }
 

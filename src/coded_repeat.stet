@@ -1,0 +1,45 @@
+// A repeat as it's stored in a swatch file.
+import ./bands
+import ./damage { Damage }
+import ./grid { CodedGrid }
+import ./limit { Limit }
+import ./picture { Shape, Side }
+import ./repeat { Layout, Repeat, max_shading }
+
+// The tile is block coded like any picture, with an error limit of its own.
+pub data CodedRepeat {
+  tile_width: Side,
+  tile_height: Side,
+  tile_limit: Limit,
+  tile: List<List<u8>>,
+  layout: Layout,
+  warp: CodedGrid,
+  shading: CodedGrid,
+}
+
+pub fn CodedRepeat.of(repeat: Repeat, tile_limit: Limit) -> CodedRepeat {
+  CodedRepeat {
+    tile_width: repeat.tile.shape.width,
+    tile_height: repeat.tile.shape.height,
+    tile_limit,
+    tile: bands.encode(repeat.tile, none, tile_limit),
+    layout: repeat.layout,
+    warp: repeat.warp.encode(),
+    shading: repeat.shading.encode(),
+  }
+}
+
+// `shape` is the swatch's.
+pub fn CodedRepeat.decode(self, shape: Shape) -> Repeat {
+  shading = @shading.decode(shape, shape.channels)
+  if not shading.values.all(value => 0 <= value <= max_shading) { fail Damage.malformed }
+  tile_shape = Shape { width: @tile_width, height: @tile_height, channels: shape.channels }
+  Repeat {
+    tile: bands.decode(tile_shape, @tile, none, @tile_limit),
+    layout: @layout,
+    warp: @warp.decode(shape, 2),
+    shading,
+  }
+}
+
+pub fn CodedRepeat.tile_bytes(self) -> Int { @tile.sum(band => band.size) }
