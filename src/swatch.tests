@@ -1,15 +1,11 @@
 import crc
 import random
+import ./cloth { noise }
 import ./grid { Grid, Value }
 import ./picture { Channels, Details, Picture, Scale, Shape }
 import ./repeat { Layout, Repeat, Step, max_shading }
 
 type SmallSide = Int where 1 <= it <= 24
-
-fn noise(shape: Shape, seed: u32) -> Picture {
-  var rng = random.new(seed)
-  Picture { shape, samples: rng.bytes(shape.sample_count()) }
-}
 
 // This compares the scans without the encoder's own check.
 fn expect_restored(file: [u8], scan: Scan, limit: Limit) {

@@ -16,6 +16,23 @@ pub fn Vector.cross(self, other: Vector) -> F64 { @x * other.y - @y * other.x }
 
 pub fn Vector.length(self) -> F64 { @dot(self).sqrt() }
 
+// Shortens it if it's longer than `length`.
+pub fn Vector.at_most(self, length: F64) -> Vector {
+  if @length() > length { @times(length / @length()) } else { self }
+}
+
+// A symmetric matrix, such as how sharply a bowl curves in each direction.
+pub data Symmetric { xx: F64 = 0.0, xy: F64 = 0.0, yy: F64 = 0.0 }
+
+// Returns the vector that this matrix takes to `target`, or none unless it's positive definite.
+pub fn Symmetric.solve(self, target: Vector) -> Vector? {
+  determinant = @xx * @yy - @xy * @xy
+  if not (@xx > 0.0 and determinant > 0.0) { return none }
+  Vector { x: @yy * target.x - @xy * target.y, y: @xx * target.y - @xy * target.x }.times(
+    1.0 / determinant
+  )
+}
+
 // Inverts the matrix that has these columns. Returns none if they're parallel.
 pub fn inverse(first: Vector, second: Vector) -> (Vector, Vector)? {
   scale = 1.0 / first.cross(second)
@@ -28,3 +45,5 @@ pub fn inverse(first: Vector, second: Vector) -> (Vector, Vector)? {
 
 expect inverse(Vector.of(2, 1), Vector.of(1, 1)) == (Vector.of(1, -1), Vector.of(-1, 2))
 expect inverse(Vector.of(2, 1), Vector.of(4, 2)) is none
+expect Symmetric { xx: 2.0, xy: 1.0, yy: 1.0 }.solve(Vector.of(4, 3)) == Vector.of(1, 2)
+expect Symmetric { xx: 1.0, xy: 2.0, yy: 1.0 }.solve(Vector.of(4, 3)) is none

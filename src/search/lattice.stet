@@ -1,0 +1,179 @@
+// Finds pairs of directions in which a picture may repeat.
+//
+// A cloth often has several: the weave, a check, and perhaps an overcheck. Each is offered as a
+// candidate, since only the size of the file can say which is best.
+import parallel
+import ../vector { Symmetric, Vector }
+import ./correlation { Correlation }
+import ./pyramid { Pyramid }
+
+// The picture matches itself when it's moved by either vector. They're never parallel.
+pub data Lattice { across: Vector, down: Vector }
+
+pub fn Lattice.times(self, factor: F64) -> Lattice {
+  Lattice { across: @across.times(factor), down: @down.times(factor) }
+}
+
+pub fn Lattice.area(self) -> F64 { @across.cross(@down).abs() }
+
+// Returns how many of each vector make up a move.
+pub fn Lattice.repeats_in(self, move: Vector) -> Vector {
+  Vector { x: move.cross(@down), y: @across.cross(move) }.times(1.0 / @across.cross(@down))
+}
+
+// The lattice is in the picture's own pixels. `level` is the copy in which it showed most clearly.
+pub data Candidate { lattice: Lattice, level: Int, score: F64 }
+
+// Chance matches score less than this, except in tiny pictures.
+const least_score = 0.12
+
+const shortest_repeat = 3.0
+
+// A smaller copy adds nothing about a repeat that's under this many of its pixels.
+const shortest_repeat_in_copy = 16.0
+
+// A shorter shift is preferred if it scores this fraction of the best. The strictest finds the
+// whole pattern, and the loosest finds a smaller one inside it.
+const tolerances = [0.97, 0.85, 0.6]
+
+// Returns the distinct candidates, with the clearest first.
+pub fn candidates(pyramid: Pyramid) -> List<Candidate> {
+  correlations = parallel.filled_by(pyramid.size(), level => Correlation.of(pyramid.level(level)))
+  var found = List<Candidate>()
+  for level, correlation in correlations {
+    all_peaks = peaks(correlation)
+    for tolerance in tolerances {
+      (first, second) = pick_pair(all_peaks, tolerance) else continue
+      coarse = reduced(first.shift, second.shift)
+      if level > 0 and max(coarse.across.length(), coarse.down.length()) < shortest_repeat_in_copy {
+        continue
+      }
+
+      across = sharpened(coarse.across, correlations[..=level])
+      down = sharpened(coarse.down, correlations[..=level])
+      if not are_independent(across, down) { continue }
+      score = min(first.score, second.score)
+      found.push(Candidate { lattice: Lattice { across, down }, level, score })
+    }
+  }
+
+  found.sort_by(candidate => -candidate.score)
+  var kept = List<Candidate>()
+  for candidate in found {
+    if not kept.any(other => is_same(other.lattice, candidate.lattice)) { kept.push(candidate) }
+  }
+
+  kept
+}
+
+data Peak { shift: Vector, score: F64 }
+
+// Returns the shifts that score at least as well as their neighbors, with the shortest first.
+fn peaks(correlation: Correlation) -> List<Peak> {
+  var found = List<Peak>()
+  for y in 0..correlation.y_reach {
+    for x in 1 - correlation.x_reach..correlation.x_reach {
+      score = correlation.score(x, y)
+      if score < least_score or Vector.of(x, y).length() < shortest_repeat { continue }
+
+      // Along a plain stripe, the scores differ only by rounding.
+      is_top = every near in 0..9 {
+        correlation.score(x + near % 3 - 1, y + near / 3 - 1) <= score + 0.00001
+      }
+
+      if is_top { found.push(peak_at(correlation, x, y)) }
+    }
+  }
+
+  found.sorted_by(peak => peak.shift.length())
+}
+
+// Places a peak between the pixels, by a quadratic surface through the nine scores around it.
+fn peak_at(correlation: Correlation, x: Int, y: Int) -> Peak {
+  near = List.filled_by(9, at => correlation.score(x + at % 3 - 1, y + at / 3 - 1))
+  slope = Vector { x: near[5] - near[3], y: near[7] - near[1] }.times(0.5)
+  (x_bend, y_bend) = (2.0 * near[4] - near[3] - near[5], 2.0 * near[4] - near[1] - near[7])
+  twist = 0.25 * (near[2] + near[6] - near[0] - near[8])
+
+  // A ridge has no top. A little extra bend keeps the answer from sliding along it.
+  extra = 0.01 * (x_bend + y_bend).abs() + 0.0001
+  bend = Symmetric { xx: x_bend + extra, xy: twist, yy: y_bend + extra }
+  offset = (bend.solve(slope) else Vector {}).at_most(1.0)
+  Peak { shift: Vector.of(x, y).plus(offset), score: min(near[4] + 0.5 * slope.dot(offset), 1.0) }
+}
+
+fn pick_pair(all_peaks: [Peak], tolerance: F64) -> (Peak, Peak)? {
+  first = try shortest_good(all_peaks, tolerance)
+  others = all_peaks.filter(peak => are_independent(first.shift, peak.shift))
+  (first, try shortest_good(others, tolerance))
+}
+
+fn shortest_good(some_peaks: [Peak], tolerance: F64) -> Peak? {
+  best = try some_peaks.max_by(peak => peak.score)
+  some_peaks.first_where(peak => peak.score >= tolerance * best.score)
+}
+
+// Whether they're more than about 20 degrees apart, and span enough to hold a tile.
+fn are_independent(a: Vector, b: Vector) -> Bool {
+  area = a.cross(b).abs()
+  area > 0.35 * a.length() * b.length() and area > 2.0 * max(a.length(), b.length())
+}
+
+// Returns the same lattice by its two shortest vectors, pointing roughly right and down.
+fn reduced(first: Vector, second: Vector) -> Lattice {
+  var short = first, long = second
+  loop {
+    long = long.minus(short.times((long.dot(short) / short.dot(short)).round()))
+    if long.length() >= short.length() { break }
+    swap(edit short, edit long)
+  }
+
+  is_short_flatter = short.x.abs() * long.length() >= long.x.abs() * short.length()
+  (across, down) = if is_short_flatter { (short, long) } else { (long, short) }
+  Lattice {
+    across: across.times(F64(1).copysign(across.x)),
+    down: down.times(F64(1).copysign(down.y)),
+  }
+}
+
+// Follows a shift from the last of these levels down to the picture itself. That makes it more
+// exact, and makes a shift along a stripe a whole number of the weave's own repeats.
+fn sharpened(coarse: Vector, correlations: [Correlation]) -> Vector {
+  var shift = coarse
+  for correlation in reverse correlations[..correlations.size - 1] {
+    shift = peak_near(correlation, shift.times(2.0), 2) else shift.times(2.0)
+  }
+
+  // A short shift is measured best over several repeats.
+  var count = 2.0
+  while count * shift.length() <= 64.0
+      and peak_near(correlations[0], shift.times(count), 1) is some(far) {
+    shift = far.times(1.0 / count)
+    count *= 2.0
+  }
+
+  shift
+}
+
+fn peak_near(correlation: Correlation, guess: Vector, radius: Int) -> Vector? {
+  (center_x, center_y) = (try guess.x.round().to_int(), try guess.y.round().to_int())
+  if not correlation.has(center_x.abs() + radius + 1, center_y.abs() + radius + 1) { return none }
+  var best_x = center_x, best_y = center_y
+  for y in center_y - radius..=center_y + radius {
+    for x in center_x - radius..=center_x + radius {
+      if correlation.score(x, y) > correlation.score(best_x, best_y) + 0.001 {
+        (best_x, best_y) = (x, y)
+      }
+    }
+  }
+
+  peak = peak_at(correlation, best_x, best_y)
+  if peak.score >= least_score { peak.shift } else { none }
+}
+
+fn is_same(a: Lattice, b: Lattice) -> Bool {
+  (a.area() / b.area() - 1.0).abs() < 0.1 and [b.across, b.down].all(move => {
+    repeats = a.repeats_in(move)
+    (repeats.x - repeats.x.round()).abs() < 0.04 and (repeats.y - repeats.y.round()).abs() < 0.04
+  })
+}
