@@ -65,18 +65,16 @@ pub fn Loom.rows(self, top: Int, bottom: Int) -> List<u8> {
 }
 
 // A place along one of the tile's axes, which moves by the same step for each pixel of a run.
-data Walk { place: Int, step: Int, period: Int }
+pub type Walk { pub readonly place: Int, step: Int, period: Int }
 
-inline fn Walk.new(warp: (Int, Int), start: Int, step: Int, side: Int) -> Walk {
+pub inline fn Walk.new(place: Int, step: Int, side: Int) -> Walk {
   period = side << place_bits
-  Walk {
-    place: (start + warp.0).floor_mod(period),
-    step: (step + warp.1).floor_mod(period),
-    period,
-  }
+  Walk { place: place.floor_mod(period), step: step.floor_mod(period), period }
 }
 
-inline fn Walk.advance(edit self) {
+pub inline fn Walk.jump_to(edit self, place: Int) { @place = place.floor_mod(@period) }
+
+pub inline fn Walk.advance(edit self) {
   next = @place + @step
   @place = if next >= @period { next - @period } else { next }
 }
@@ -85,18 +83,11 @@ inline fn Walk.advance(edit self) {
 simd fn Loom.draw_run(self, left: Int, y: Int, count: Int, edit out: [u8]) {
   Layout { right, down } = @repeat.layout
   tile = @repeat.tile.shape
-  var s = Walk.new(
-    @repeat.warp.ramp(0, left, y, place_bits - warp_bits),
-    left * Int(right.across) + y * Int(down.across),
-    right.across,
-    tile.width,
-  )
-  var t = Walk.new(
-    @repeat.warp.ramp(1, left, y, place_bits - warp_bits),
-    left * Int(right.down) + y * Int(down.down),
-    right.down,
-    tile.height,
-  )
+  (s_warp, s_slope) = @repeat.warp.ramp(0, left, y, place_bits - warp_bits)
+  (t_warp, t_slope) = @repeat.warp.ramp(1, left, y, place_bits - warp_bits)
+  var s =
+    Walk.new(left * right.across + y * down.across + s_warp, right.across + s_slope, tile.width)
+  var t = Walk.new(left * right.down + y * down.down + t_warp, right.down + t_slope, tile.height)
 
   // The shading has 16 fraction bits here.
   var shade = [i32(0); 4], shade_step = [i32(0); 4]
