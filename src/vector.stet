@@ -24,6 +24,20 @@ pub fn Vector.at_most(self, length: F64) -> Vector {
 // A symmetric matrix, such as how sharply a bowl curves in each direction.
 pub data Symmetric { xx: F64 = 0.0, xy: F64 = 0.0, yy: F64 = 0.0 }
 
+pub fn Symmetric.even(value: F64) -> Symmetric { Symmetric { xx: value, yy: value } }
+
+pub fn Symmetric.plus(self, other: Symmetric) -> Symmetric {
+  Symmetric { xx: @xx + other.xx, xy: @xy + other.xy, yy: @yy + other.yy }
+}
+
+pub fn Symmetric.times(self, factor: F64) -> Symmetric {
+  Symmetric { xx: @xx * factor, xy: @xy * factor, yy: @yy * factor }
+}
+
+pub fn Symmetric.apply(self, v: Vector) -> Vector {
+  Vector { x: @xx * v.x + @xy * v.y, y: @xy * v.x + @yy * v.y }
+}
+
 // Returns the vector that this matrix takes to `target`, or none unless it's positive definite.
 pub fn Symmetric.solve(self, target: Vector) -> Vector? {
   determinant = @xx * @yy - @xy * @xy

@@ -2,7 +2,7 @@
 import parallel
 import ../picture { Picture, Shape }
 import ../repeat { Walk, place_bits }
-import ../vector { Vector }
+import ../vector { Symmetric, Vector }
 import ./lattice { Lattice }
 
 // A value for each channel. Any that the picture doesn't have stay 0.
@@ -212,4 +212,85 @@ simd fn Tile.add_differences(
     totals[below].add(difference, lower * left, lower * left)
     totals[below + 1].add(difference, lower * right, lower * right)
   })
+}
+
+// How a cell compares with the tile, once it's shaded to match. `error` is the mean squared
+// difference. Moving the cell by `stiffness.solve(force)` would make that least.
+pub data Comparison { shade: Color, error: F64, stiffness: Symmetric, force: Vector }
+
+// Anything darker or lighter than this isn't the same cloth in a different light.
+const least_shade = F32(0.3)
+const most_shade = F32(2.5)
+
+// Sums over a cell, for each channel, of p from the picture, m from the tile, and the tile's slopes
+// s and t.
+data Moments {
+  count: F32 = 0.0,
+  p: Color = [0.0; 4],
+  m: Color = [0.0; 4],
+  pp: Color = [0.0; 4],
+  pm: Color = [0.0; 4],
+  mm: Color = [0.0; 4],
+  sp: Color = [0.0; 4],
+  sm: Color = [0.0; 4],
+  tp: Color = [0.0; 4],
+  tm: Color = [0.0; 4],
+  ss: Color = [0.0; 4],
+  st: Color = [0.0; 4],
+  tt: Color = [0.0; 4],
+}
+
+simd fn Tile.moments(self, picture: Picture, cell: Cell) -> Moments {
+  var sums = Moments {}
+  @each_pixel(picture, cell, 4, (pixel, spot) => {
+    sample = @sample(spot)
+    sums.count += 1.0
+    for k in 0..4 {
+      (p, m, s, t) = (pixel[k], sample.color[k], sample.across[k], sample.down[k])
+      sums.p[k] += p
+      sums.m[k] += m
+      sums.pp[k] += p * p
+      sums.pm[k] += p * m
+      sums.mm[k] += m * m
+      sums.sp[k] += s * p
+      sums.sm[k] += s * m
+      sums.tp[k] += t * p
+      sums.tm[k] += t * m
+      sums.ss[k] += s * s
+      sums.st[k] += s * t
+      sums.tt[k] += t * t
+    }
+  })
+
+  sums
+}
+
+// Returns none if the cell is too small to say anything.
+pub fn Tile.compare(self, picture: Picture, cell: Cell) -> Comparison? {
+  sums = @moments(picture, cell)
+  if sums.count < 16.0 { return none }
+  var shade = [F32(1); 4], squares = 0.0, stiffness = Symmetric {}, force = Vector {}
+  for k in 0..picture.shape.channels {
+    shade[k] =
+      ((sums.p[k] + sums.count) / (sums.m[k].abs() + sums.count)).clamp(least_shade, most_shade)
+    g = shade[k]
+    squares += F64(sums.pp[k] - 2.0 * g * sums.pm[k] + g * g * sums.mm[k])
+    stiffness =
+      stiffness.plus(Symmetric { xx: sums.ss[k], xy: sums.st[k], yy: sums.tt[k] }.times(g * g))
+    force =
+      force.plus(Vector { x: sums.sp[k] - g * sums.sm[k], y: sums.tp[k] - g * sums.tm[k] }.times(g))
+  }
+
+  // So far those are along the tile's axes, and not the picture's.
+  (right, down) = (@move(Vector.of(1, 0)), @move(Vector.of(0, 1)))
+  Comparison {
+    shade,
+    error: max(squares, 0.0) / F64(sums.count),
+    stiffness: Symmetric {
+      xx: right.dot(stiffness.apply(right)),
+      xy: right.dot(stiffness.apply(down)),
+      yy: down.dot(stiffness.apply(down)),
+    },
+    force: Vector { x: right.dot(force), y: down.dot(force) },
+  }
 }

@@ -37,3 +37,15 @@ test "averaging a tilted repeat takes out most of the noise" {
   expect largest_error(tile, cloth) <= 12.0
   expect largest_error(tile.resampled(2.0), cloth) <= 12.0
 }
+
+test "a comparison says how to move and shade a cell" {
+  cloth = Cloth {}
+  tile = averaged(cloth.picture(), cloth.lattice)
+  dim = Cloth { ..cloth, shadow: 0.4 }.picture()
+  area = Area { left: 64, top: 40, right: 96, bottom: 72 }
+  cell = Cell { area, center: Vector.of(80, 56), pull: Pull { offset: Vector { x: 0.3, y: -0.2 } } }
+  comparison = tile.compare(dim, cell) else panic("the cell is large enough")
+  move = comparison.stiffness.solve(comparison.force) else panic("the cell has texture")
+  expect move.plus(cell.pull.offset).length() < 0.1
+  expect (comparison.shade[0] - 0.8).abs() < 0.02
+}
