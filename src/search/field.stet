@@ -67,11 +67,15 @@ fn Field.slope(self, at: Int, position: Int, count: Int, stride: Int) -> Vector 
   rise.times(1.0 / F64((back + forward) * spacing))
 }
 
-// The nearest node, with its offset carried on to the point, which may be outside the picture.
-pub fn Field.node_at(self, point: Vector) -> Node {
+pub fn Field.nearest(self, point: Vector) -> Int {
   column = (point.x / F64(spacing) + 0.5).to_int_clamped(0, @columns - 1)
   row = (point.y / F64(spacing) + 0.5).to_int_clamped(0, @rows - 1)
-  cell = @cell(row * @columns + column)
+  row * @columns + column
+}
+
+// The nearest node, with its offset carried on to the point, which may be outside the picture.
+pub fn Field.node_at(self, point: Vector) -> Node {
+  cell = @cell(@nearest(point))
   Node { offset: cell.pull.at(point.minus(cell.center)), shade: cell.shade, trust: cell.trust }
 }
 

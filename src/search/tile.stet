@@ -15,6 +15,14 @@ pub fn Pull.at(self, from_center: Vector) -> Vector {
   @offset.plus(@per_x.times(from_center.x)).plus(@per_y.times(from_center.y))
 }
 
+pub fn Pull.plus(self, other: Pull) -> Pull {
+  Pull {
+    offset: @offset.plus(other.offset),
+    per_x: @per_x.plus(other.per_x),
+    per_y: @per_y.plus(other.per_y),
+  }
+}
+
 pub data Area { left: Int, top: Int, right: Int, bottom: Int }
 
 // A piece of the picture that's small enough for its stretch and shading to count as even. `trust`
