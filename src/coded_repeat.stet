@@ -42,4 +42,9 @@ pub fn CodedRepeat.decode(self, shape: Shape) -> Repeat {
   }
 }
 
+// For the encoder, whose patches have to correct the tile as it will be decoded.
+pub fn CodedRepeat.as_restored(self, shape: Shape) -> Repeat {
+  @decode(shape) catch _ { panic("a repeat that was just coded can be decoded") }
+}
+
 pub fn CodedRepeat.tile_bytes(self) -> Int { @tile.sum(band => band.size) }

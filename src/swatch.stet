@@ -4,6 +4,7 @@ import ./coded_repeat { CodedRepeat }
 import ./limit { Limit, is_within, meets_limit }
 import ./picture { Scan }
 import ./repeat { Loom }
+import ./search/search { best_repeat }
 import ./swatch_file { Contents, pack, unpack }
 
 pub fn encode(scan: Scan, limit: Limit) -> List<u8> {
@@ -11,7 +12,7 @@ pub fn encode(scan: Scan, limit: Limit) -> List<u8> {
   // with the scan before it's returned.
   claim restores(result, scan, limit)
 
-  file = file_with(scan, none, limit)
+  file = smaller_file(scan, best_repeat(scan.picture, limit), limit)
   if not restores(file, scan, limit) { panic("the coded swatch doesn't match the scan") }
   file
 }
@@ -32,12 +33,18 @@ fn is_faithful(restored: Scan, scan: Scan, limit: Limit) -> Bool {
     and is_within(restored.picture.samples, scan.picture.samples, limit)
 }
 
+// Codes the scan in full both ways, and uses the repeat only if that saves bytes.
+fn smaller_file(scan: Scan, repeat: CodedRepeat?, limit: Limit) -> List<u8> {
+  direct = file_with(scan, none, limit)
+  if repeat is none { return direct }
+  patched = file_with(scan, repeat, limit)
+  if patched.size < direct.size { patched } else { direct }
+}
+
 // Codes the scan against a repeat, or directly if there's none.
 fn file_with(scan: Scan, coded: CodedRepeat?, limit: Limit) -> List<u8> {
   shape = scan.picture.shape
-
-  // The patches have to correct the tile as it will be decoded, and not as it was before coding.
-  repeat = coded?.decode(shape) catch _ { panic("a repeat that was just coded can be decoded") }
+  repeat = coded?.as_restored(shape)
   loom = if repeat is some(decoded) { some(Loom.new(decoded, shape)) } else { none }
   patches = bands.encode(scan.picture, loom, limit)
   pack(Contents { shape, details: scan.details, limit, repeat: coded, bands: patches })

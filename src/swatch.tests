@@ -1,6 +1,6 @@
 import crc
 import random
-import ./cloth { noise }
+import ./cloth { Cloth, noise, paint }
 import ./grid { Grid, Value }
 import ./picture { Channels, Details, Picture, Scale, Shape }
 import ./repeat { Layout, Repeat, Step, max_shading }
@@ -95,4 +95,30 @@ test "the final check refuses a looser file, another shape and another scale" {
   expect not restores(file, Scan { ..scan, picture: turned }, 255)
   expect not restores(file, Scan { ..scan, details: scaled }, 9)
   expect not restores(file[1..], scan, 9)
+}
+
+fn scan_of(picture: Picture) -> Scan { Scan { picture, details: Details {} } }
+
+test "stretched, shaded and flawed cloth is coded by its repeat, in under a third of the bytes" {
+  cloth = Cloth { stretch: 2.0, shadow: 0.3, noise: 2 }
+  var picture = cloth.picture()
+  paint(edit picture, 0, 100, 160, 1, 255)
+  paint(edit picture, 20, 20, 1, 1, 0)
+  scan = scan_of(picture)
+  file = encode(scan, 6)
+  expect_restored(file, scan, 6)
+  expect unpack(file).repeat is not none
+  expect file.size * 3 < file_with(scan, none, 6).size
+}
+
+test "noise is coded directly" {
+  scan = scan_of(noise(Shape { width: 64, height: 64, channels: 3 }, 1))
+  expect encode(scan, 4) == file_with(scan, none, 4)
+}
+
+test "a true repeat that saves nothing is dropped" {
+  // At this limit, one flat color is enough for the whole cloth.
+  scan = scan_of(Cloth { shape: Shape { width: 80, height: 64, channels: 1 } }.picture())
+  expect best_repeat(scan.picture, 120) is not none
+  expect encode(scan, 120) == file_with(scan, none, 120)
 }

@@ -30,7 +30,7 @@ const least_score = 0.12
 const shortest_repeat = 3.0
 
 // A smaller copy adds nothing about a repeat that's under this many of its pixels.
-const shortest_repeat_in_copy = 16.0
+const shortest_repeat_in_copy = 8.0
 
 // A shorter shift is preferred if it scores this fraction of the best. The strictest finds the
 // whole pattern, and the loosest finds a smaller one inside it.
@@ -60,7 +60,7 @@ pub fn candidates(pyramid: Pyramid) -> List<Candidate> {
   found.sort_by(candidate => -candidate.score)
   var kept = List<Candidate>()
   for candidate in found {
-    if not kept.any(other => is_same(other.lattice, candidate.lattice)) { kept.push(candidate) }
+    if not kept.any(other => is_redundant(candidate, other)) { kept.push(candidate) }
   }
 
   kept
@@ -171,9 +171,20 @@ fn peak_near(correlation: Correlation, guess: Vector, radius: Int) -> Vector? {
   if peak.score >= least_score { peak.shift } else { none }
 }
 
-fn is_same(a: Lattice, b: Lattice) -> Bool {
-  (a.area() / b.area() - 1.0).abs() < 0.1 and [b.across, b.down].all(move => {
-    repeats = a.repeats_in(move)
-    (repeats.x - repeats.x.round()).abs() < 0.04 and (repeats.y - repeats.y.round()).abs() < 0.04
-  })
+// Whether a candidate adds nothing to a clearer one.
+fn is_redundant(candidate: Candidate, clearer: Candidate) -> Bool {
+  is_multiple = has_move(clearer.lattice, candidate.lattice.across)
+    and has_move(clearer.lattice, candidate.lattice.down)
+  if is_multiple and candidate.lattice.area() < 1.5 * clearer.lattice.area() { return true }
+
+  // A smaller copy may show a faint overcheck that the weave hides in the clearer one's.
+  if candidate.level > clearer.level { return false }
+
+  // The picture's own faint repeats are kept, in case a copy's clear one is only moire.
+  is_multiple or (candidate.level > 0 and candidate.score < 0.7 * clearer.score)
+}
+
+fn has_move(lattice: Lattice, move: Vector) -> Bool {
+  repeats = lattice.repeats_in(move)
+  (repeats.x - repeats.x.round()).abs() < 0.06 and (repeats.y - repeats.y.round()).abs() < 0.06
 }

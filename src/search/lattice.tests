@@ -41,3 +41,17 @@ test "noise, and a picture of one row, have no repeat" {
 
 expect reduced(Vector.of(-10, -8), Vector.of(-21, -8))
   == Lattice { across: Vector.of(11, 0), down: Vector.of(-1, 8) }
+
+test "finds a faint overcheck as well as the bold weave under it" {
+  shape = Shape { width: 400, height: 300, channels: 1 }
+  samples = List.filled_by(shape.sample_count(), at => {
+    (x, y) = (at % 400, at / 400)
+    u8(100 + 90 * ((x / 3 + y / 3) % 2) + 12 * Int(x % 48 < 6) + 12 * Int(y % 48 < 6))
+  })
+
+  found = lattices(Picture { shape, samples })
+  expect found.any(lattice => (lattice.area() - 18.0).abs() < 1.0)
+  expect found.any(
+    lattice => is_near(lattice, Lattice { across: Vector.of(48, 0), down: Vector.of(0, 48) }, 0.5)
+  )
+}

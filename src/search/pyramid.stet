@@ -4,8 +4,8 @@ import ../picture { Picture, Shape }
 // There's too little in a smaller copy than this to find a repeat in.
 const least_side = 48
 
-// A copy this small fits a correlation's window with room to spare, so a smaller one shows no more.
-const small_enough = 320
+// A picture this small needs no copy, since one window already sees every repeat that it can hold.
+const small_enough = 160
 
 pub type Pyramid { picture: read Picture, copies: List<Picture> }
 
