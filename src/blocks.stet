@@ -7,9 +7,9 @@ import ./damage { Damage }
 import ./entropy { Decoder, Encoder, Odds }
 import ./limit { Correction, Limit, correction, is_within }
 import ./picture { Shape }
-import ./predictor { Predictor }
+import ./predictor { Predictor, run_length }
 
-pub const block_side = 16
+pub const block_side = run_length
 
 type Kind =
   | clean   // The repeat meets the limit everywhere.
@@ -49,7 +49,7 @@ pub simd fn encode(shape: Shape, scanned: [u8], expected: [u8]?, limit: Limit) -
     for y in top..min(top + block_side, shape.height) {
       row = row_of(shape, scanned, y)
       if expected is some(samples) { predictor.set_expected(row_of(shape, samples, y)) }
-      restore_row(shape, blocks, edit predictor, (sample, predicted, edit odds) => {
+      restore_row(blocks, edit predictor, (sample, predicted, edit odds) => {
         steps = correction(row[sample], predicted, limit)
         encoder.put(edit odds, steps)
         steps
@@ -77,7 +77,7 @@ pub simd fn decode(shape: Shape, coded: [u8], expected: [u8]?, limit: Limit, edi
 
     for y in top..min(top + block_side, shape.height) {
       if expected is some(samples) { predictor.set_expected(row_of(shape, samples, y)) }
-      restore_row(shape, blocks, edit predictor, (_, _, edit odds) => {
+      restore_row(blocks, edit predictor, (_, _, edit odds) => {
         Correction.of(decoder.get(edit odds)) else fail Damage.malformed
       })
 
@@ -94,23 +94,17 @@ fn row_of(shape: Shape, samples: [u8], y: Int) -> [u8] {
 }
 
 inline fn restore_row<E>(
-  shape: Shape,
   blocks: [Block],
   edit predictor: Predictor,
   correct: fn(Int, u8, edit Odds) -> Correction fails E,
 ) {
   for column, block in blocks {
     left = column * block_side
-    right = min(left + block_side, shape.width)
     match block.kind {
-      :clean => predictor.keep_expected(left, right)
-      :patch => predictor.restore(:repeat, left, right, correct)
-      :direct => predictor.restore(:neighbors, left, right, correct)
-      :flat => for x in left..right {
-        for channel in 0..shape.channels {
-          predictor.keep(x * shape.channels + channel, block.color[channel])
-        }
-      }
+      :clean => predictor.keep_expected(left)
+      :patch => predictor.restore(:repeat, left, correct)
+      :direct => predictor.restore(:neighbors, left, correct)
+      :flat => predictor.fill(left, block.color)
     }
   }
 }

@@ -15,9 +15,9 @@ pub fn correction(scanned: u8, predicted: u8, limit: Limit) -> Correction {
   // A prediction is left alone exactly when it's good enough.
   claim (result == 0) == ((Int(predicted) - Int(scanned)).abs() <= limit)
 
-  error = Int(scanned) - Int(predicted)
-  steps = Int(u32(error.abs() + limit) / u32(2 * limit + 1))
-  if error < 0 { -steps } else { steps }
+  // Adding 255 steps makes the division round down for either sign, with no branch.
+  step = 2 * limit + 1
+  Int(u32(Int(scanned) - Int(predicted) + limit + 255 * step) / u32(step)) - 255
 }
 
 // A step can pass black or white. Stopping there only brings it closer to the scanned sample.
