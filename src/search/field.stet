@@ -7,7 +7,7 @@ import ./tile { Area, Cell, Color, Pull }
 const spacing = least_spacing
 
 // How firmly the warp resists bending: 1 over the square of a likely bend at a node, in pixels.
-const bending_stiffness = 60.0
+const bending_stiffness = 15.0
 const relaxing_sweeps = 12
 
 pub data Node { offset: Vector = Vector {}, shade: Color = [1.0; 4], trust: F64 = 1.0 }

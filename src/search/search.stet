@@ -14,11 +14,16 @@ import ./tracking { Fit, follow }
 // Following a candidate takes time, and the least clear ones seldom win.
 const max_candidates = 6
 
-// Past this many repeats, the noise that's left in the tile costs about 1% of the patches' bytes.
-const averaged_repeats = 48
+// Past this many repeats, the noise that's left in the tile costs only 1 or 2% of the patches'
+// bytes.
+const averaged_repeats = 32
 
 // The patches' size is estimated from about this many pixels.
 const estimate_pixels = 400_000
+
+// How many of the tile's pixels there may be for each of the scan's, along each side. More of them
+// interpolate better, but only enough repeats can pay for them.
+const densities = [0.5, 0.7, 1.0, 1.5, 2.0, 3.0]
 
 // How finely the parts of a repeat are stored.
 data Fineness { tile_limit: Limit, warp_spacing: Spacing = 32, shading_spacing: Spacing = 64 }
@@ -26,32 +31,70 @@ data Fineness { tile_limit: Limit, warp_spacing: Spacing = 32, shading_spacing: 
 // A repeat, and the estimated size of a file that uses it.
 data Offer { repeat: CodedRepeat, bytes: Int }
 
+// A fit at one of the `densities`, and what it offers.
+data Trial { fit: Fit, density: Int, offer: Offer }
+
 // Returns none if nothing in the picture repeats.
 pub fn best_repeat(picture: Picture, limit: Limit) -> CodedRepeat? {
   pyramid = Pyramid.of(picture)
-  fineness = Fineness { tile_limit: limit / 4 }
-  tried = parallel.map(candidates(pyramid).first_items(max_candidates), candidate => {
-    fit = follow(pyramid, candidate)
-    (offer(picture, fit, fineness, limit)?.bytes, fit)
+  trials = parallel.map(candidates(pyramid).first_items(max_candidates), candidate => {
+    rough = follow(pyramid, candidate)
+    trial(picture, rough, likely_density(picture, rough), limit)
   })
 
-  best = try tried.filter(((bytes, _)) => bytes is not none).min_by(((bytes, _)) => bytes else 0)
-  refined(picture, best.1, fineness, limit)?.repeat
+  winner = try trials.filter_map(found => found).min_by(found => found.offer.bytes)
+  best_fineness(picture, best_density(picture, winner, limit), limit).repeat
 }
 
-fn refined(picture: Picture, rough: Fit, first_fineness: Fineness, limit: Limit) -> Offer? {
-  // A tile with more pixels than the scan interpolates better, and there may be enough repeats to
-  // pay.
-  repeats = F64(picture.shape.width * picture.shape.height) / rough.tile.lattice.area()
-  densities =
-    [1.0, 1.5, 2.0, 3.0].filter(density => density == 1.0 or repeats >= 16.0 * density * density)
-  fits = parallel.map(densities, density => sharpened(picture, rough, density))
-  offers = parallel.map(fits, fit => offer(picture, fit, first_fineness, limit))
-  chosen = try offers.find_min_by(found => found?.bytes else Int.max_value())
-  var best = try offers[chosen], fineness = first_fineness
+fn samples_per_tile_pixel(picture: Picture, fit: Fit, density: F64) -> F64 {
+  F64(picture.shape.width * picture.shape.height) / (fit.tile.lattice.area() * density * density)
+}
+
+fn likely_density(picture: Picture, fit: Fit) -> Int {
+  densities.count(
+    density => density <= 1.0 or samples_per_tile_pixel(picture, fit, density) >= 48.0
+  ) - 1
+}
+
+// An error in the tile is paid for again in every repeat.
+fn first_fineness(picture: Picture, fit: Fit, limit: Limit) -> Fineness {
+  Fineness {
+    tile_limit: limit / if samples_per_tile_pixel(picture, fit, 1.0) >= 100.0 { 8 } else { 4 },
+  }
+}
+
+fn trial(picture: Picture, rough: Fit, density: Int, limit: Limit) -> Trial? {
+  var fit = Fit { ..rough, tile: rough.tile.resampled(densities[density]) }
+  fit.average(picture, averaged_repeats, 2.5)
+  fit.average(picture, averaged_repeats, 1.0)
+  fit.adjust(picture)
+  fit.average(picture, averaged_repeats, 1.3)
+  Trial { fit, density, offer: try offer(picture, fit, first_fineness(picture, fit, limit), limit) }
+}
+
+// Tries denser tiles for as long as that helps, or else sparser ones.
+fn best_density(picture: Picture, first: Trial, limit: Limit) -> Trial {
+  var best = copy first
+  for step in [1, -1] {
+    while densities.get(best.density + step) is some(density) {
+      if step > 0 and samples_per_tile_pixel(picture, best.fit, density) < 20.0 { break }
+      next = trial(picture, best.fit, best.density + step, limit) else break
+      if next.offer.bytes >= best.offer.bytes { break }
+      best = next
+    }
+
+    if best.density != first.density { break }
+  }
+
+  best
+}
+
+// Tries the choices for each part in turn, and keeps any that helps.
+fn best_fineness(picture: Picture, first: Trial, limit: Limit) -> Offer {
+  var best = copy first.offer, fineness = first_fineness(picture, first.fit, limit)
   for part in Part.all {
     choices = part.choices(fineness, limit)
-    for at, found in parallel.map(choices, choice => offer(picture, fits[chosen], choice, limit)) {
+    for at, found in parallel.map(choices, choice => offer(picture, first.fit, choice, limit)) {
       if found is some(better) and better.bytes < best.bytes {
         (best, fineness) = (better, choices[at])
       }
@@ -61,26 +104,19 @@ fn refined(picture: Picture, rough: Fit, first_fineness: Fineness, limit: Limit)
   best
 }
 
-fn sharpened(picture: Picture, rough: Fit, density: F64) -> Fit {
-  var fit = Fit { ..rough, tile: rough.tile.resampled(density) }
-  fit.average(picture, averaged_repeats, 2.5)
-  fit.average(picture, averaged_repeats, 1.0)
-  fit.adjust(picture)
-  fit.average(picture, averaged_repeats, 1.3)
-  fit
-}
-
 type Part = tile | warp | shading
 
 // The other ways to store one part.
 fn Part.choices(self, now: Fineness, limit: Limit) -> List<Fineness> {
   all = match self {
-    :tile => [0, limit / 8, limit / 2].map(tile_limit => Fineness { ..now, tile_limit })
+    :tile => [0, limit / 8, limit / 4, limit / 2].map(tile_limit => Fineness { ..now, tile_limit })
     :warp => [64, 128, 1024].map(warp_spacing => Fineness { ..now, warp_spacing })
     :shading => [128, 256, 1024].map(shading_spacing => Fineness { ..now, shading_spacing })
   }
 
-  all.filter(choice => choice != now)
+  var others = all.filter(choice => choice != now)
+  others.dedup()
+  others
 }
 
 fn offer(picture: Picture, fit: Fit, fineness: Fineness, limit: Limit) -> Offer? {
