@@ -5,6 +5,7 @@ import ./grid { CodedGrid }
 import ./limit { Limit }
 import ./picture { Shape, Side }
 import ./repeat { Layout, Repeat, max_shading }
+import ./vector { Vector }
 
 // The tile is block coded like any picture, with an error limit of its own.
 pub data CodedRepeat {
@@ -45,6 +46,10 @@ pub fn CodedRepeat.decode(self, shape: Shape) -> Repeat {
 // For the encoder, whose patches have to correct the tile as it will be decoded.
 pub fn CodedRepeat.as_restored(self, shape: Shape) -> Repeat {
   @decode(shape) catch _ { panic("a repeat that was just coded can be decoded") }
+}
+
+pub fn CodedRepeat.directions(self) -> (Vector, Vector)? {
+  @layout.directions(@tile_width, @tile_height)
 }
 
 pub fn CodedRepeat.tile_bytes(self) -> Int { @tile.sum(band => band.size) }

@@ -21,8 +21,7 @@ pub fn describe(contents: Contents, file_size: Size) -> Text {
 
 fn describe_coding(contents: Contents) -> Text {
   repeat = contents.repeat else return "direct blocks"
-  (across, down) = repeat.layout.directions(repeat.tile_width, repeat.tile_height)
-    else return "a repeat with no area, and patches"
+  (across, down) = repeat.directions() else return "a repeat with no area, and patches"
 
   parts = [
     "tile {repeat.tile_bytes().with_commas()}",

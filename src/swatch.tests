@@ -111,6 +111,22 @@ test "stretched, shaded and flawed cloth is coded by its repeat, in under a thir
   expect file.size * 3 < file_with(scan, none, 6).size
 }
 
+test "a design that repeats on whole pixels is stored once, even at a limit of 0" {
+  tile = noise(Shape { width: 12, height: 10, channels: 3 }, 1)
+  shape = Shape { width: 150, height: 110, channels: 3 }
+  drop = each(0, 6)
+  samples = List.filled_by(shape.sample_count(), at => {
+    (x, y) = (at / 3 % 150, at / 3 / 150)
+    tile.samples[(y % 10 * 12 + (x + y / 10 * drop) % 12) * 3 + at % 3]
+  })
+
+  var picture = Picture { shape, samples }
+  paint(edit picture, 70, 50, 3, 1, 0)
+  file = encode(scan_of(picture), 0)
+  expect_restored(file, scan_of(picture), 0)
+  expect file.size < 2 * tile.samples.size + 400
+}
+
 test "noise is coded directly" {
   scan = scan_of(noise(Shape { width: 64, height: 64, channels: 3 }, 1))
   expect encode(scan, 4) == file_with(scan, none, 4)

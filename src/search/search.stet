@@ -6,7 +6,8 @@ import ../grid { Spacing }
 import ../limit { Limit }
 import ../picture { Picture, Shape }
 import ../repeat { Loom }
-import ./lattice { candidates }
+import ./lattice { Lattice, candidates }
+import ./pixel_grid { exact_fit }
 import ./pyramid { Pyramid }
 import ./rounding { to_repeat }
 import ./tracking { Fit, follow }
@@ -43,7 +44,25 @@ pub fn best_repeat(picture: Picture, limit: Limit) -> CodedRepeat? {
   })
 
   winner = try trials.filter_map(found => found).min_by(found => found.offer.bytes)
-  best_fineness(picture, best_density(picture, winner, limit), limit).repeat
+  followed = best_fineness(picture, best_density(picture, winner, limit), limit)
+  if exact_offer(picture, followed.repeat, limit) is some(exact) and exact.bytes < followed.bytes {
+    return exact.repeat
+  }
+
+  followed.repeat
+}
+
+fn exact_offer(picture: Picture, followed: CodedRepeat, limit: Limit) -> Offer? {
+  (across, down) = try followed.directions()
+  fit = try exact_fit(picture, Lattice { across, down }, averaged_repeats)
+
+  // With no noise in the cloth, any error in the tile that's within the limit is free.
+  offer(
+    picture,
+    fit,
+    Fineness { tile_limit: limit, warp_spacing: 4096, shading_spacing: 4096 },
+    limit,
+  )
 }
 
 fn samples_per_tile_pixel(picture: Picture, fit: Fit, density: F64) -> F64 {
