@@ -3,7 +3,7 @@ import ../grid { Grid, Spacing, Value, least_spacing }
 import ../repeat { Layout, Repeat, Step, max_shading, place_bits, shading_bits, warp_bits }
 import ../vector { Vector }
 import ./field { Field, Sighting, trend }
-import ./tile { Tile }
+import ./tile { Color, Tile }
 
 // Returns none if the fit is so wild that its numbers are out of range.
 pub fn to_repeat(
@@ -27,11 +27,13 @@ pub fn to_repeat(
     down: try rounded_step(tile.move(Vector.of(0, 1).plus(stretch.per_y))),
   }
 
+  // In the same way, the tile takes the mean shading, so that it has the cloth's usual color.
+  light = field.mean_shade()
   Repeat {
-    tile: tile.picture(field.shape.channels),
+    tile: tile.picture(field.shape.channels, light),
     layout,
     warp: try warp(tile, field, layout, warp_spacing),
-    shading: shading(field, shading_spacing),
+    shading: shading(field, light, shading_spacing),
   }
 }
 
@@ -64,14 +66,14 @@ fn warp(tile: Tile, field: Field, layout: Layout, spacing: Spacing) -> Grid? {
   grid
 }
 
-fn shading(field: Field, spacing: Spacing) -> Grid {
+fn shading(field: Field, light: Color, spacing: Spacing) -> Grid {
   channels = field.shape.channels
   var grid = Grid.filled(field.shape, spacing, channels, 0)
   for node in 0..grid.values.size / channels {
     (x, y) = node_place(grid, node)
     shade = field.shade_near(field.nearest(Vector.of(x, y)), spacing / least_spacing / 2)
     for channel in 0..channels {
-      scaled = shade[channel] * F32(1 << shading_bits) + 0.5
+      scaled = shade[channel] / light[channel] * F32(1 << shading_bits) + 0.5
       grid.values[node * channels + channel] = Value(scaled.to_int_clamped(0, max_shading))
     }
   }

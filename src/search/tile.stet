@@ -64,11 +64,13 @@ pub fn Tile.resampled(self, density: F64) -> Tile {
   Tile { lattice: @lattice, width, height, colors }
 }
 
-pub fn Tile.picture(self, channels: Int) -> Picture {
+pub fn Tile.picture(self, channels: Int, shade: Color = [1.0; 4]) -> Picture {
   var samples = List<u8>()
   for y in 0..@height {
     for color in @colors[y * (@width + 1)..y * (@width + 1) + @width] {
-      for value in color[..channels] { samples.push(u8((value + 0.5).to_int_clamped(0, 255))) }
+      for k in 0..channels {
+        samples.push(u8((color[k] * shade[k] + 0.5).to_int_clamped(0, 255)))
+      }
     }
   }
 
