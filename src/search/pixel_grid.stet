@@ -5,13 +5,13 @@ import ../vector { Vector }
 import ./field { Field }
 import ./lattice { Lattice }
 import ./tile { Tile }
-import ./tracking { Fit }
+import ./tracking { Fit, averaged_repeats }
 
 // How far from a whole pixel a repeat may seem to be.
 const tolerance = 0.06
 
 // Returns an upright tile with no warp or shading, if the repeat is a whole number of pixels.
-pub fn exact_fit(picture: Picture, measured: Lattice, repeats: Int) -> Fit? {
+pub fn exact_fit(picture: Picture, measured: Lattice) -> Fit? {
   lattice = try upright(measured)
   if 2.0 * lattice.area() > F64(picture.shape.width * picture.shape.height) { return none }
   var fit = Fit {
@@ -23,7 +23,7 @@ pub fn exact_fit(picture: Picture, measured: Lattice, repeats: Int) -> Fit? {
   // Each round gives flaws less weight, until the tile has only what most of the repeats agree on.
   for usual_error in [1e9, 100.0, 4.0, 0.0] {
     fit.usual_error = usual_error
-    fit.average(picture, repeats, 1.0)
+    fit.average(picture, averaged_repeats, 1.0)
   }
 
   fit

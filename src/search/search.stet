@@ -13,18 +13,14 @@ import ./rounding { to_repeat }
 import ./tracking { Fit, follow }
 
 // Following a candidate takes time, and the least clear ones seldom win.
-const max_candidates = 6
-
-// Past this many repeats, the noise that's left in the tile costs only 1 or 2% of the patches'
-// bytes.
-const averaged_repeats = 32
+pub const max_candidates = 6
 
 // The patches' size is estimated from about this many pixels.
 const estimate_pixels = 400_000
 
 // How many of the tile's pixels there may be for each of the scan's, along each side. More of them
 // interpolate better, but only enough repeats can pay for them.
-const densities = [0.5, 0.7, 1.0, 1.5, 2.0, 3.0]
+pub const densities = [0.5, 0.7, 1.0, 1.5, 2.0, 3.0]
 
 // How finely the parts of a repeat are stored.
 data Fineness { tile_limit: Limit, warp_spacing: Spacing = 32, shading_spacing: Spacing = 64 }
@@ -54,7 +50,7 @@ pub fn best_repeat(picture: Picture, limit: Limit) -> CodedRepeat? {
 
 fn exact_offer(picture: Picture, followed: CodedRepeat, limit: Limit) -> Offer? {
   (across, down) = try followed.directions()
-  fit = try exact_fit(picture, Lattice { across, down }, averaged_repeats)
+  fit = try exact_fit(picture, Lattice { across, down })
 
   // With no noise in the cloth, any error in the tile that's within the limit is free.
   offer(
@@ -69,7 +65,8 @@ fn samples_per_tile_pixel(picture: Picture, fit: Fit, density: F64) -> F64 {
   F64(picture.shape.width * picture.shape.height) / (fit.tile.lattice.area() * density * density)
 }
 
-fn likely_density(picture: Picture, fit: Fit) -> Int {
+// Returns a place in `densities`.
+pub fn likely_density(picture: Picture, fit: Fit) -> Int {
   densities.count(
     density => density <= 1.0 or samples_per_tile_pixel(picture, fit, density) >= 48.0
   ) - 1
@@ -83,11 +80,7 @@ fn first_fineness(picture: Picture, fit: Fit, limit: Limit) -> Fineness {
 }
 
 fn trial(picture: Picture, rough: Fit, density: Int, limit: Limit) -> Trial? {
-  var fit = Fit { ..rough, tile: rough.tile.resampled(densities[density]) }
-  fit.average(picture, averaged_repeats, 2.5)
-  fit.average(picture, averaged_repeats, 1.0)
-  fit.adjust(picture)
-  fit.average(picture, averaged_repeats, 1.3)
+  fit = rough.finished(picture, densities[density])
   Trial { fit, density, offer: try offer(picture, fit, first_fineness(picture, fit, limit), limit) }
 }
 

@@ -19,6 +19,10 @@ pub data Fit { tile: Tile, field: Field, usual_error: F64 }
 // Tracking needs only a rough tile, so it averages this many repeats at most.
 const tracking_repeats = 24
 
+// Past this many repeats, the noise that's left in the tile costs only 1 or 2% of the patches'
+// bytes.
+pub const averaged_repeats = 32
+
 // The differences in a cell aren't independent, so they say this much less than they seem to.
 const dependence = 16.0
 
@@ -113,6 +117,16 @@ fn fit_level(picture: Picture, lattice: Lattice, take field: Field, seed: Vector
   fit
 }
 
+// Returns the fit with a sharp tile that has `density` pixels each way for each of the picture's.
+pub fn Fit.finished(self, picture: Picture, density: F64) -> Fit {
+  var fit = Fit { ..self, tile: @tile.resampled(density) }
+  fit.average(picture, averaged_repeats, 2.5)
+  fit.average(picture, averaged_repeats, 1.0)
+  fit.adjust(picture)
+  fit.average(picture, averaged_repeats, 1.3)
+  fit
+}
+
 fn Fit.outlier(self) -> F32 { F32(9.0 * @usual_error + 1.0) }
 
 fn median_error(comparisons: [Comparison?]) -> F64 {
@@ -145,7 +159,7 @@ fn Fit.spring(self, comparison: Comparison) -> Spring {
 }
 
 // Compares every cell with the tile, and updates the whole field at once.
-pub fn Fit.adjust(edit self, picture: Picture) {
+fn Fit.adjust(edit self, picture: Picture) {
   comparisons = parallel.filled_by(@field.nodes.size, at => @tile.compare(picture, @field.cell(at)))
   var trusted = List<Comparison?>()
   for at, found in comparisons {
