@@ -2,10 +2,13 @@
 import cli
 import io
 import ./damage { Damage }
+import ./distance { Distance }
 import ./limit { Limit }
 import ./picture { Scan }
 import ./png/reader { Unreadable }
 import ./png/writer
+import ./preview { Dpi, Impossible, Request }
+import ./repeat { Loom }
 import ./summary
 import ./swatch
 import ./swatch_file
@@ -14,14 +17,22 @@ import ./swatch_file
 type Command =
   | encode(scan: cli.File, swatch: cli.File, Encode)  // code a PNG scan as a swatch file
   | restore(swatch: cli.File, png: cli.File)          // restore the swatch as a PNG
+  | length(swatch: cli.File, png: cli.File, Length)   // make a seamless length of the cloth
   | info(swatch: cli.File)                            // describe a swatch file
 
 data Encode {
   limit: Limit = 4,  // the largest error in any channel of any pixel, from 0 to 255
 }
 
+data Length {
+  length: Distance,  // how long, such as 2m, 30in or 4000px
+  width: Distance?,  // how wide, if not as wide as the swatch
+  dpi: Dpi?,         // the resolution, if not the scan's
+}
+
 Command is cli.Cli
 Encode is cli.Cli { limit as "-l --limit LEVELS" }
+Length is cli.Cli { length as "--length DISTANCE", width as "--width DISTANCE" }
 
 type WouldOverwrite {}
 
@@ -40,6 +51,20 @@ fn restore(input: Path, output: Path) {
   })
 }
 
+fn make_length(input: Path, output: Path, options: Length) {
+  refuse_same_file(input, output)
+  request = Request { length: options.length, width: options.width, dpi: options.dpi }
+  planned = preview.plan(swatch_file.unpack(io.read(input)), request)
+  loom = Loom.new(planned.repeat, planned.shape)
+  io.save_with(output, add => {
+    writer.write(planned.shape, planned.details, (top, bottom) => loom.rows(top, bottom), add)
+  })
+
+  if planned.is_mirrored {
+    io.print_error("swatch: this cloth has no repeat, so the length mirrors the whole swatch")
+  }
+}
+
 fn print_summary(file: [u8]) {
   Console.print(summary.describe(swatch_file.unpack(file), file.size))
 }
@@ -52,13 +77,14 @@ fn run(command: Command) {
   match command {
     :encode(scan, file, options) => encode(scan.path(), file.path(), options.limit)
     :restore(file, png) => restore(file.path(), png.path())
+    :length(file, png, options) => make_length(file.path(), png.path(), options)
     :info(file) => print_summary(io.read(file.path()))
   }
 }
 
 fn Command.input(self) -> read cli.File {
   match self {
-    :encode(file, _, _) | :restore(file, _) | :info(file) => file
+    :encode(file, _, _) | :restore(file, _) | :length(file, _, _) | :info(file) => file
   }
 }
 
@@ -69,6 +95,7 @@ fn main() -> u8 {
     return match e {
       Unreadable(reason) => io.report(1, "swatch: {input}: {reason.message}")
       Damage(reason) => io.report(1, "swatch: {input}: {reason.message}")
+      Impossible(reason) => io.report(2, "swatch: {input}: {reason.message}")
       WouldOverwrite(_) => io.report(2, "swatch: {input}: the output would overwrite this input")
       io.Error(reason) => io.report(2, "swatch: {reason}")
     }

@@ -2,6 +2,7 @@
 import server/scenarios {
   CommandResult, check_all_or_nothing, read_file_bytes, run_command, write_file,
 }
+import ./cloth { Cloth }
 import ./picture { Details, Picture, Scale, Shape }
 
 fn png_of(scan: Scan) -> List<u8> {
@@ -61,6 +62,44 @@ test "encode and info describe the file" with scenarios {
   })
 }
 
+test "a length has the size and the scale that were asked for" with scenarios {
+  cloth = Cloth { shape: Shape { width: 96, height: 80, channels: 3 } }
+  with_scan(Scan { ..small_scan(), picture: cloth.picture() }, () => {
+    expect run_command("encode scan.png a.swatch").stdout
+      .contains("a repeat of 21.3 px at 3.2 degrees by 17.6 px")
+    (options, width, height, per_meter) = each(
+      ("--length 1cm", 96, 118, 11811),
+      ("--length 1in --width 20px --dpi 100", 20, 100, 3937),
+      ("--length 30px --dpi 150", 48, 30, 5906),
+    )
+
+    expect run_command("length a.swatch a.png {options}") == CommandResult {}
+    made = reader.read(saved("a.png"))
+    expect made.picture.shape == Shape { width, height, channels: 3 }
+    expect made.details.scale
+      == Scale { across: u32(per_meter), down: u32(per_meter), is_metric: true }
+  })
+}
+
+test "with no scale a length is measured in pixels, and with no repeat it's mirrored"
+    with scenarios {
+  with_scan(Scan { ..small_scan(), details: Details {} }, () => {
+    _ = run_command("encode scan.png a.swatch --limit 0")
+    no_scale =
+      "a.swatch: the scan recorded no physical scale, so give sizes in px and leave out --dpi"
+    bad_size = "a.swatch: each side of the length has to be from 1 to 1,048,576 pixels"
+    expect run_command("length a.swatch a.png --length 1m") == refusal(2, no_scale)
+    expect run_command("length a.swatch a.png --length 5px --dpi 72") == refusal(2, no_scale)
+    expect run_command("length a.swatch a.png --length 0.1px") == refusal(2, bad_size)
+    expect run_command("length a.swatch a.png --length 1e30px") == refusal(2, bad_size)
+    expect read_file_bytes("a.png") is none
+    expect run_command("length a.swatch a.png --length 4px")
+      == refusal(0, "this cloth has no repeat, so the length mirrors the whole swatch")
+    expect reader.read(saved("a.png")).picture.samples
+      == small_scan().picture.samples + small_scan().picture.rows(2, 3)
+  })
+}
+
 test "a bad input is refused, and nothing is written" with scenarios {
   with_scan(small_scan(), () => {
     _ = run_command("encode scan.png a.swatch")
@@ -77,7 +116,7 @@ test "a bad input is refused, and nothing is written" with scenarios {
 
 test "an input is never overwritten" with scenarios {
   with_scan(small_scan(), () => {
-    command = each("encode", "restore")
+    command = each("encode", "restore", "length --length 1px")
     expect run_command("{command} scan.png ./scan.png")
       == refusal(2, "scan.png: the output would overwrite this input")
     expect saved("scan.png") == png_of(small_scan())
@@ -87,6 +126,12 @@ test "an input is never overwritten" with scenarios {
 test "whatever fails, an output is whole or absent" with scenarios {
   with_scan(small_scan(), () => {
     _ = run_command("encode scan.png a.swatch")
-    check_all_or_nothing(each("encode scan.png b.swatch", "restore a.swatch a.png"))
+    check_all_or_nothing(
+      each(
+        "encode scan.png b.swatch",
+        "restore a.swatch a.png",
+        "length a.swatch a.png --length 9px",
+      )
+    )
   })
 }

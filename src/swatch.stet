@@ -2,7 +2,7 @@
 import ./bands
 import ./coded_repeat { CodedRepeat }
 import ./limit { Limit, is_within, meets_limit }
-import ./picture { Scan }
+import ./picture { Picture, Scan }
 import ./repeat { Loom }
 import ./search/search { best_repeat }
 import ./swatch_file { Contents, pack, unpack }
@@ -52,8 +52,11 @@ fn file_with(scan: Scan, coded: CodedRepeat?, limit: Limit) -> List<u8> {
 
 pub fn restore(file: [u8]) -> Scan {
   contents = unpack(file)
+  Scan { picture: picture_of(contents), details: contents.details }
+}
+
+pub fn picture_of(contents: Contents) -> Picture {
   repeat = contents.repeat?.decode(contents.shape)
   loom = if repeat is some(decoded) { some(Loom.new(decoded, contents.shape)) } else { none }
-  picture = bands.decode(contents.shape, contents.bands, loom, contents.limit)
-  Scan { picture, details: contents.details }
+  bands.decode(contents.shape, contents.bands, loom, contents.limit)
 }

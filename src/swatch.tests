@@ -2,7 +2,7 @@ import crc
 import random
 import ./cloth { Cloth, noise, paint }
 import ./grid { Grid, Value }
-import ./picture { Channels, Details, Picture, Scale, Shape }
+import ./picture { Channels, Details, Scale, Shape }
 import ./repeat { Layout, Repeat, Step, max_shading }
 
 type SmallSide = Int where 1 <= it <= 24
