@@ -17,11 +17,8 @@ const least_score = 0.3
 // Differences are averaged over squares of this side, so that noise doesn't hide a missing line.
 const square = 4
 
-// A square that every repeat misses by this many levels is a label or a margin.
-const foreign = 24.0
-
-// A larger repeat has to be this much closer to the picture to be preferred.
-const margin = 1.25
+// A square that's missed by this many levels is simply wrong, and a larger miss counts for no more.
+const plain_miss = F32(24)
 
 // Returns none if nothing in the picture repeats.
 pub fn whole_pattern(picture: Picture, stored: Repeat?) -> Repeat? {
@@ -41,9 +38,14 @@ pub fn whole_pattern(picture: Picture, stored: Repeat?) -> Repeat? {
 
   if stored is some(repeat) { repeats.push(repeat) }
   repeats.sort_by(area)
-  errors = errors_of(picture, repeats)
-  least = try errors.min_by(error => error)
-  repeats[try errors.find_where(error => error <= margin * least + 0.1)]
+  if repeats.size <= 1 { return repeats.pop() }
+  misses = repeats.map(repeat => square_misses(picture, repeat))
+  var best = 0
+  for at in 1..repeats.size {
+    if is_fuller(misses[at], misses[best]) { best = at }
+  }
+
+  repeats[best]
 }
 
 fn area(repeat: Repeat) -> F64 {
@@ -52,21 +54,19 @@ fn area(repeat: Repeat) -> F64 {
   Lattice { across, down }.area()
 }
 
-// Returns each repeat's mean squared difference from the cloth.
-fn errors_of(picture: Picture, repeats: [Repeat]) -> List<F64> {
-  misses = repeats.map(repeat => square_misses(picture, repeat))
-  var totals = List.filled(repeats.size, 0.0), count = 0
-  for at in 0..(misses.first()?.size else 0) {
-    if misses.all(each_repeat => each_repeat[at] > foreign) { continue }
-    count += 1
-    for index, edit total in totals { total += F64(misses[index][at] * misses[index][at]) }
+// Whether a larger repeat mends much of what a smaller one misses, and spoils little. One that has
+// only taken in a flaw, a label or a margin spoils the same spot in all its other repeats.
+fn is_fuller(larger: [F32], smaller: [F32]) -> Bool {
+  var missed = 0.0, mended = 0.0, spoiled = 0.0
+  for at, miss in smaller {
+    (before, after) = (F64(min(miss, plain_miss)), F64(min(larger[at], plain_miss)))
+    if min(before, after) == F64(plain_miss) { continue }
+    missed += before * before + 0.25
+    mended += max(before * before - after * after, 0.0)
+    spoiled += max(after * after - before * before, 0.0)
   }
 
-  // A tile that's the mean of only a few repeats is closer to them than it would be to others.
-  List.filled_by(repeats.size, index => {
-    share = area(repeats[index]) / F64(picture.shape.width * picture.shape.height)
-    totals[index] / F64(max(count, 1)) / max(1.0 - share, 0.1)
-  })
+  mended > 0.2 * missed and spoiled < 0.2 * mended
 }
 
 // For each square, how far the repeat's mean is from the picture's in the worst channel.

@@ -34,3 +34,10 @@ test "with no stored repeat, the picture's own is found if it has one" {
   expect area_chosen(weave.picture(), none) == 100
   expect area_chosen(noise(weave.shape, 1), none) is none
 }
+
+test "a larger repeat that has taken in a margin isn't preferred" {
+  // The last three squares are margin. The larger repeat matches them, at the cost of two of cloth.
+  smaller: [F32] = [1.0, 1.0, 1.0, 1.0, 200.0, 200.0, 200.0]
+  expect not is_fuller([1.0, 1.0, 200.0, 200.0, 1.0, 1.0, 1.0], smaller)
+  expect is_fuller([1.0, 1.0, 2.0, 2.0, 1.0, 1.0, 1.0], smaller)
+}
