@@ -3,6 +3,9 @@
 // A band is one stream from the range coder. For each row of blocks, it has how each block is
 // coded, and then the corrections in ordinary row order, so that every pixel can use those above
 // it. `expected` is the band as the repeat draws it, or none for direct block coding.
+//
+// After the stream is a checksum of the restored samples. A decoder that predicted even one sample
+// differently would draw nonsense from there on, so it has to be able to tell.
 import ./damage { Damage }
 import ./entropy { Decoder, Encoder, Odds }
 import ./limit { Correction, Limit, correction, is_within }
@@ -59,13 +62,15 @@ pub simd fn encode(shape: Shape, scanned: [u8], expected: [u8]?, limit: Limit) -
     }
   }
 
-  encoder.finish()
+  concat([encoder.finish(), predictor.checksum.le_bytes()])
 }
 
 pub simd fn decode(shape: Shape, coded: [u8], expected: [u8]?, limit: Limit, edit restored: [u8]) {
   require restored.size == shape.sample_count()
 
-  var decoder = Decoder.new(coded)
+  stream_size = coded.size - 4
+  checksum = coded.le32(stream_size) else fail Damage.malformed
+  var decoder = Decoder.new(coded[..stream_size])
   var headers = Headers.new(shape)
   var predictor = Predictor.new(shape, limit)
   for top in 0..shape.height by block_side {
@@ -87,6 +92,7 @@ pub simd fn decode(shape: Shape, coded: [u8], expected: [u8]?, limit: Limit, edi
   }
 
   decoder.finish()
+  if predictor.checksum != checksum { fail Damage.malformed }
 }
 
 fn row_of(shape: Shape, samples: [u8], y: Int) -> [u8] {

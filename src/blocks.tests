@@ -47,7 +47,7 @@ test "black next to white is restored to within the limit" {
 
 test "a plain band takes a few bytes" {
   shape = Shape { width: 100, height: 40, channels: 3 }
-  expect encode(shape, List.filled(shape.sample_count(), u8(77)), none, 0).size <= 16
+  expect encode(shape, List.filled(shape.sample_count(), u8(77)), none, 0).size <= 20
 }
 
 test "a smooth slope takes under a bit a sample" {
@@ -66,6 +66,12 @@ test "only the block with a flaw is patched" {
   scanned[each(0, 4000, scanned.size - 1)] ^= 128
   expect encode(shape, scanned, expected, 2).size <= 40
   expect largest_error(shape, scanned, expected, 2) <= 2
+}
+
+test "a band that's restored differently than it was coded is refused" {
+  shape = Shape { width: 2, height: 1, channels: 1 }
+  var restored = [u8(0); 2]
+  expect decode(shape, encode(shape, [1, 9], [1, 9], 0), [1, 8], 0, edit restored) fails :malformed
 }
 
 test "a band that needs a repeat is refused without one" {

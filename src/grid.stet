@@ -47,11 +47,18 @@ pub fn Grid.encode(self) -> CodedGrid {
 }
 
 pub fn CodedGrid.decode(self, shape: Shape, layers: Size) -> Grid {
-  var grid = Grid.filled(shape, @spacing, layers, 0)
+  // The values grow as they're read, so that a false size can't claim memory by itself.
+  var grid = Grid {
+    spacing: @spacing,
+    columns: nodes_along(shape.width, @spacing),
+    layers,
+    values: [],
+  }
+
   var decoder = Decoder.new(@coded), odds = List.filled(layers, Odds.new())
-  for at in 0..grid.values.size {
+  for at in 0..grid.columns * nodes_along(shape.height, @spacing) * layers {
     value = grid.prediction(at) + decoder.get(edit odds[at % layers])
-    grid.values[at] = Value.of(value) else fail Damage.malformed
+    grid.values.push(Value.of(value) else fail Damage.malformed)
   }
 
   decoder.finish()

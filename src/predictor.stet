@@ -7,6 +7,7 @@
 // The encoder and the decoder run this same code on the same restored samples, so they make the
 // same predictions. It only uses float operations that IEEE 754 defines exactly.
 import arrays
+import crc
 import ./entropy { Odds }
 import ./limit { Correction, Limit, corrected }
 import ./picture { Shape }
@@ -59,6 +60,7 @@ pub type Predictor {
   limit: Limit,
   stride: Size,
   is_top_row: Bool,
+  pub readonly checksum: u32 = 0,  // This covers the restored samples of the finished rows.
   learners: List<Learner>,
   // For each channel in turn, each of these holds two finished rows and then the current one.
   expected: List<u8>,
@@ -234,6 +236,8 @@ inline fn total(run: Run) -> F32 {
 
 pub fn Predictor.next_row(edit self) {
   for channel in 0..@shape.channels {
+    start = @row_start(channel)
+    @checksum = crc.crc32(@checksum, @restored[start..start + @shape.width])
     (from, to) = (3 * channel * @stride, 3 * (channel + 1) * @stride)
     scroll(edit @expected[from..to], @shape.width, @is_top_row)
     scroll(edit @restored[from..to], @shape.width, @is_top_row)

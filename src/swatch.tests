@@ -55,7 +55,7 @@ test "the limit is met however wrong the repeat is" (
   expect_restored(file_with(scan, coded, limits.1), scan, limits.1)
 }
 
-test "a forged file with a right checksum is restored or refused" (
+test "a forged file with a right checksum is refused, or still shows the same cloth" (
   position: u16,
   byte: u8,
   seed: u32,
@@ -76,7 +76,12 @@ test "a forged file with a right checksum is restored or refused" (
   body_end = file.size - 4
   file[6 + Int(position) % (body_end - 6)] = byte
   file.store_le32(body_end, crc.crc32(0, file[6..body_end]))
-  _ = restore(file) catch damage { expect damage == :malformed }
+  restored = restore(file) catch damage {
+    expect damage == :malformed
+    return
+  }
+
+  expect is_within(restored.picture.samples, scan.picture.samples, 1)
 }
 
 test "a scan that ends at or near the end of a band" {
