@@ -56,7 +56,6 @@ test "the limit is met however wrong the repeat is" (
 }
 
 test "a forged file with a right checksum is refused, or still shows the same cloth" (
-  position: u16,
   byte: u8,
   seed: u32,
 ) {
@@ -69,12 +68,13 @@ test "a forged file with a right checksum is refused, or still shows the same cl
   repeat = wild_repeat(shape, layout, [0, 1, 2, 3, 4, 5, 6, 7], seed)
   scan = Scan {
     picture: Picture { shape, samples: Loom.new(repeat, shape).rows(0, 6) },
-    details: Details {},
+    details: Details { scale: Scale { across: 11811, down: 11811, is_metric: true } },
   }
 
   var file = file_with(scan, CodedRepeat.of(repeat, 3), 1)
   body_end = file.size - 4
-  file[6 + Int(position) % (body_end - 6)] = byte
+  var rng = random.new(seed)
+  file[rng.between(6, body_end - 1)] = byte
   file.store_le32(body_end, crc.crc32(0, file[6..body_end]))
   restored = restore(file) catch damage {
     expect damage == :malformed

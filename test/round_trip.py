@@ -5,6 +5,7 @@ import random
 import subprocess
 
 import plain_png
+import weave
 
 SCALE = (11811, 23622)
 
@@ -29,3 +30,12 @@ rng = random.Random(1)
 for channels, limit in [(1, 0), (2, 1), (3, 4), (4, 40)]:
     noise = [rng.randbytes(61 * channels) for _ in range(300)]
     assert "direct blocks" in round_trip(noise, channels, limit)
+
+cloth = weave.tartan(560, 420)
+for limit, most_bytes in [(0, 300_000), (4, 40_000)]:
+    assert "a repeat of 6" in round_trip(cloth, 3, limit)
+    assert os.path.getsize("scan.swatch") < most_bytes
+
+run("length", "scan.swatch", "length.png", "--length", "2m", "--width", "50cm", "--dpi", "20")
+assert plain_png.size_and_scale("length.png") == ((394, 1574), (787, 787))
+assert len(plain_png.read_rows("length.png")) == 1574
