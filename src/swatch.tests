@@ -143,3 +143,12 @@ test "a true repeat that saves nothing is dropped" {
   expect best_repeat(scan.picture, 120) is not none
   expect encode(scan, 120) == file_with(scan, none, 120)
 }
+
+// Customers keep their files, so a change to the predictor, the range coder or the drawing of a
+// repeat is a change to the format. This file has a repeat, a flaw, a plain corner and a foreign
+// one.
+const saved_swatch: [u8] = embed "golden/flawed.swatch"
+
+test "a file from the first release is still restored to the same pixels" {
+  expect crc.crc32(0, restore(saved_swatch).picture.samples) == 0xd936fa66
+}
