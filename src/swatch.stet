@@ -12,6 +12,9 @@ pub fn encode(scan: Scan, limit: Limit) -> List<u8> {
   // with the scan before it's returned.
   claim restores(result, scan, limit)
 
+  // The file is the directly coded one, unless it's smaller than that.
+  claim result == file_with(scan, none, limit) or result.size < file_with(scan, none, limit).size
+
   file = smaller_file(scan, best_repeat(scan.picture, limit), limit)
   if not restores(file, scan, limit) { panic("the coded swatch doesn't match the scan") }
   file
