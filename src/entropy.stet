@@ -2,7 +2,6 @@
 //
 // A number's magnitude falls in one of 16 classes. The class is coded in a single step, by odds
 // that one vector operation updates. Its sign and its place in the class follow as plain bits.
-import arrays
 import ./damage { Damage }
 
 pub const max_magnitude = (1 << 28) - 1
@@ -10,7 +9,7 @@ pub const max_magnitude = (1 << 28) - 1
 const classes = 16
 const class_start = [0, 1, 2, 3, 4, 5, 6, 8, 12, 16, 24, 32, 64, 128, 256, 4352]
 const class_bits: [u8; classes] = [0, 0, 0, 0, 0, 0, 1, 2, 2, 3, 3, 5, 6, 7, 12, 28]
-const small_classes: [u8; 256] = arrays.filled_by(n => u8(search_class(n)))
+const small_classes: List<u8> = List.filled_by(256, n => u8(search_class(n)))
 
 // The classes share 2^16 slots. Each has one for certain, so that any number can be coded.
 const slot_bits = 16
@@ -32,8 +31,13 @@ fn search_class(magnitude: Int) -> Int { class_start.count(start => start <= mag
 pub type Odds { below: [i32; classes], seen: u8 }
 
 // At first, each class is taken to be three quarters as likely as the one before.
-const first_odds: [i32; classes] =
-  arrays.filled_by(k => { certain - i32(Int(certain) * 3.pow(k) / 4.pow(k)) })
+const first_odds = falling_odds()
+
+fn falling_odds() -> [i32; classes] {
+  var below = [i32(0); classes]
+  for k in 0..classes { below[k] = certain - i32(Int(certain) * 3.pow(k) / 4.pow(k)) }
+  below
+}
 
 pub fn Odds.new() -> Odds { Odds { below: first_odds, seen: 3 } }
 

@@ -6,7 +6,6 @@
 //
 // The encoder and the decoder run this same code on the same restored samples, so they make the
 // same predictions. It only uses float operations that IEEE 754 defines exactly.
-import arrays
 import crc
 import ./entropy { Odds }
 import ./limit { Correction, Limit, corrected }
@@ -33,8 +32,8 @@ const least_energy = F32(512)
 // The size of the nearby corrections picks the odds. These are the levels' lower bounds.
 const activity_levels = [0, 1, 2, 3, 5, 7, 10, 14, 19, 26, 36, 50, 72, 108, 164, 255]
 
-const level_of_activity: [u8; 256] =
-  arrays.filled_by(activity => { u8(activity_levels.count(level => level <= activity) - 1) })
+const level_of_activity: List<u8> =
+  List.filled_by(256, activity => u8(activity_levels.count(level => level <= activity) - 1))
 
 // What a prediction starts from: the sample above, or the repeat's. The neighbors' differences from
 // the same thing are then weighed and added.

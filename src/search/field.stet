@@ -1,5 +1,4 @@
 // The warp and the shading while they're being fitted, at the nodes of the finest grid.
-import arrays
 import ../grid { least_spacing, nodes_along }
 import ../picture { Shape }
 import ../vector { Symmetric, Vector }
@@ -147,7 +146,12 @@ pub fn Field.shade_near(self, at: Int, reach: Int) -> Color {
 // The mean shading of the nodes that are trusted.
 pub fn Field.mean_shade(self) -> Color {
   weight = 0.001 + @nodes.sum(node => node.trust)
-  arrays.filled_by(k => F32((0.001 + @nodes.sum(node => node.trust * F64(node.shade[k]))) / weight))
+  var mean = [F32(0); 4]
+  for k in 0..4 {
+    mean[k] = F32((0.001 + @nodes.sum(node => node.trust * F64(node.shade[k]))) / weight)
+  }
+
+  mean
 }
 
 // An offset that was seen at a point.
