@@ -42,13 +42,11 @@ pub fn candidates(pyramid: Pyramid) -> List<Candidate> {
   var found = List<Candidate>()
   for level, correlation in correlations {
     all_peaks = peaks(correlation)
+    if level > 0 and is_too_fine(all_peaks) { continue }
     for tolerance in tolerances {
       (first, second) = pick_pair(all_peaks, tolerance) else continue
       coarse = reduced(first.shift, second.shift)
-      if level > 0 and max(coarse.across.length(), coarse.down.length()) < shortest_repeat_in_copy {
-        continue
-      }
-
+      if level > 0 and is_short(coarse) { continue }
       across = sharpened(coarse.across, correlations[..=level])
       down = sharpened(coarse.down, correlations[..=level])
       if not are_independent(across, down) { continue }
@@ -64,6 +62,17 @@ pub fn candidates(pyramid: Pyramid) -> List<Candidate> {
   }
 
   kept
+}
+
+fn is_short(lattice: Lattice) -> Bool {
+  max(lattice.across.length(), lattice.down.length()) < shortest_repeat_in_copy
+}
+
+// Whether a copy mostly shows a repeat of a few pixels. Its best peaks are then just the multiples
+// that happen to fall on whole pixels, and those make huge tiles that are slow to try.
+fn is_too_fine(all_peaks: [Peak]) -> Bool {
+  pick_pair(all_peaks, tolerances[1]) is some((first, second))
+    and is_short(reduced(first.shift, second.shift))
 }
 
 data Peak { shift: Vector, score: F64 }
@@ -186,5 +195,8 @@ fn is_redundant(candidate: Candidate, clearer: Candidate) -> Bool {
 
 fn has_move(lattice: Lattice, move: Vector) -> Bool {
   repeats = lattice.repeats_in(move)
-  (repeats.x - repeats.x.round()).abs() < 0.06 and (repeats.y - repeats.y.round()).abs() < 0.06
+
+  // Stretch adds up over a long move.
+  slack = min(0.05 + 0.015 * repeats.length(), 0.2)
+  (repeats.x - repeats.x.round()).abs() < slack and (repeats.y - repeats.y.round()).abs() < slack
 }
