@@ -21,6 +21,8 @@ pub fn encode(scan: Scan, limit: Limit) -> List<u8> {
 }
 
 fn restores(file: [u8], scan: Scan, limit: Limit) -> Bool {
+  claim result == (is_faithful(restore(file), scan, limit) catch _ { false })
+
   restored = restore(file) catch _ { return false }
   is_faithful(restored, scan, limit)
 }
