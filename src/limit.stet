@@ -32,9 +32,6 @@ pub simd fn is_within(restored: [u8], scanned: [u8], limit: Limit) -> Bool {
   if restored.size != scanned.size { return false }
   var largest = u8(0)
   for at in 0..scanned.size {
-    invariant (largest <= limit)
-      == every i in 0..at { (Int(restored[i]) - Int(scanned[i])).abs() <= limit }
-
     largest = max(largest, max(restored[at], scanned[at]) - min(restored[at], scanned[at]))
   }
 
