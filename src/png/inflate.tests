@@ -1,4 +1,5 @@
 import codec
+import crc
 
 fn from_hex(text: Str) -> List<u8> { codec.from_hex(text) else panic("the sample isn't hex") }
 
@@ -23,10 +24,17 @@ test "a stream that's cut short is refused" {
   for size in 0..stream.size { expect inflate(stream[..size], 300) fails Corrupt {} }
 }
 
-test "a changed byte never gives other data" (position: u8, byte: u8) {
+test "a changed byte never gives data with another checksum" (position: u8, byte: u8) {
   (sample, size) = each((stored, 5), (fixed, 34), (dynamic, 300))
   var stream = from_hex(sample)
   expected = inflate(stream, size)
   stream[Int(position) % stream.size] = byte
-  expect (inflate(stream, size) catch _ { return }) == expected
+  expect Adler.of(inflate(stream, size) catch _ { return }) == Adler.of(expected)
+}
+
+// Adler-32 is weak on short data. In a PNG, the chunk's CRC-32 catches such a change.
+test "a change that keeps the checksum gives what zlib gives" {
+  var stream = from_hex(dynamic)
+  stream[62] = 86
+  expect crc.crc32(0, inflate(stream, 300)) == 0xc5dd539d
 }
