@@ -135,3 +135,21 @@ test "whatever fails, an output is whole or absent" with scenarios {
     )
   })
 }
+
+test "a length of something that isn't a whole swatch file is refused" with scenarios {
+  scenarios.run(main, autostart: false, () => {
+    write_file("note.txt", "Glen check, 280 g\n")
+    write_file("cut.swatch", "SWATCH but cut short\n")
+    (arguments, exit_code, words) = each(
+      ("note.txt jacket.png --length 80cm", 1, "swatch file"),
+      ("cut.swatch jacket.png --length 80cm", 1, "damaged"),
+      ("cut.swatch cut.swatch --length 80cm", 2, "overwrite"),
+      ("cut.swatch jacket.png --length 80", 2, "--length"),
+    )
+
+    result = run_command("length {arguments}")
+    expect result.exit_code == exit_code and result.stdout == "" and result.stderr.contains(words)
+    expect read_file_bytes("jacket.png") is none
+    expect saved("cut.swatch") == "SWATCH but cut short\n".bytes
+  })
+}
