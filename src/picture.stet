@@ -12,6 +12,8 @@ pub data Shape { width: Side, height: Side, channels: Channels }
 
 pub fn Shape.row_size(self) -> Size { @width * @channels }
 
+pub fn Shape.pixel_count(self) -> Size { @width * @height }
+
 pub fn Shape.sample_count(self) -> Size { @width * @channels * @height }
 
 // The samples go row by row from the top, with each pixel's channels together.
@@ -20,6 +22,25 @@ pub data Picture { shape: Shape, samples: List<u8> } where samples.size == shape
 // Returns the samples of the rows from `top` up to `bottom`.
 pub fn Picture.rows(self, top: Int, bottom: Int) -> [u8] {
   @samples[top * @shape.row_size()..bottom * @shape.row_size()]
+}
+
+// A rectangle, which stops just short of `right` and `bottom`.
+pub data Area { left: Int, top: Int, right: Int, bottom: Int }
+
+pub fn Area.width(self) -> Int { @right - @left }
+
+pub fn Area.height(self) -> Int { @bottom - @top }
+
+pub fn Area.size(self) -> Int { @width() * @height() }
+
+pub fn Picture.cropped(self, area: Area) -> Picture {
+  channels = @shape.channels
+  var samples = List<u8>()
+  for y in area.top..area.bottom {
+    samples.extend(@rows(y, y + 1)[area.left * channels..area.right * channels])
+  }
+
+  Picture { shape: Shape { width: area.width(), height: area.height(), channels }, samples }
 }
 
 // Pixels per meter, kept as the whole numbers that PNG stores so that nothing is ever rounded. If

@@ -1,8 +1,9 @@
 // Plans a length of cloth from a swatch file.
 import ./distance { Distance }
 import ./length { Resolutions, lay_out, mirrored }
-import ./picture { Details, Scale, Shape, Side, meters_per_inch }
+import ./picture { Details, Picture, Scale, Shape, Side, meters_per_inch }
 import ./repeat { Repeat }
+import ./search/lid { find_border }
 import ./search/whole_pattern { whole_pattern }
 import ./swatch
 import ./swatch_file { Contents }
@@ -42,12 +43,22 @@ pub fn plan(contents: Contents, request: Request) -> Preview {
     channels: contents.shape.channels,
   }
 
-  picture = swatch.picture_of(contents)
-  pattern = whole_pattern(picture, contents.repeat?.decode(contents.shape))
-  is_mirrored = pattern is none
-  source = pattern else mirrored(picture)
+  (source, is_mirrored) =
+    source_of(swatch.picture_of(contents), contents.repeat?.decode(contents.shape))
   repeat = lay_out(source.tile, source.layout, shape, resolutions) else fail Impossible.too_coarse
   Preview { shape, details: Details { ..contents.details, scale }, repeat, is_mirrored }
+}
+
+// The repeat to make a length from, and whether it's only the cloth's mirror images.
+fn source_of(take scan: Picture, stored: Repeat?) -> (Repeat, Bool) {
+  border = find_border(scan)
+  cloth = if border is :lid(area) { scan.cropped(area) } else { scan }
+  var pattern = whole_pattern(cloth, if border is :lid(_) { none } else { stored })
+  if pattern is none and border is :doubtful(area) {
+    pattern = whole_pattern(cloth.cropped(area), none)
+  }
+
+  if pattern is some(repeat) { (repeat, false) } else { (mirrored(cloth), true) }
 }
 
 fn scale_at(dpi: Dpi) -> Scale {

@@ -1,8 +1,8 @@
 // The warp and the shading while they're being fitted, at the nodes of the finest grid.
 import ../grid { least_spacing, nodes_along }
-import ../picture { Shape }
+import ../picture { Area, Shape }
 import ../vector { Symmetric, Vector }
-import ./tile { Area, Cell, Color, Pull }
+import ./tile { Cell, Color, Pull }
 
 const spacing = least_spacing
 

@@ -1,6 +1,6 @@
 // The tile while it's being fitted: averaging aligned repeats into it, and comparing cloth with it.
 import parallel
-import ../picture { Picture, Shape }
+import ../picture { Area, Picture, Shape }
 import ../repeat { Walk, place_bits }
 import ../vector { Symmetric, Vector }
 import ./lattice { Lattice }
@@ -22,8 +22,6 @@ pub fn Pull.plus(self, other: Pull) -> Pull {
     per_y: @per_y.plus(other.per_y),
   }
 }
-
-pub data Area { left: Int, top: Int, right: Int, bottom: Int }
 
 // A piece of the picture that's small enough for its stretch and shading to count as even. `trust`
 // goes from 1 for ordinary cloth to 0 for something else, such as a label.

@@ -1,0 +1,58 @@
+import ../cloth { Cloth, noise, paint }
+
+const shape = Shape { width: 200, height: 160, channels: 3 }
+const woven = Cloth { shape, noise: 20 }
+
+fn plain(gray: u8) -> Picture {
+  Picture { shape, samples: List.filled(shape.sample_count(), gray) }
+}
+
+// Paints everything but the cloth.
+fn on_lid(gray: u8, is_cloth: fn(Int, Int) -> Bool) -> Picture {
+  var picture = woven.picture()
+  for at in 0..shape.pixel_count() {
+    if not is_cloth(at % 200, at / 200) { paint(edit picture, at % 200, at / 200, 1, 1, gray) }
+  }
+
+  picture
+}
+
+test "a white or a black lid is left out, on some sides or on all" {
+  (left, top, right, bottom) = each((21, 30, 170, 139), (0, 0, 150, 160), (0, 45, 123, 160))
+  picture = on_lid(each(245, 15), (x, y) => left <= x < right and top <= y < bottom)
+  :lid(area) = find_border(picture) else panic("the lid wasn't found")
+  expect left <= area.left <= left + 12 and right - 12 <= area.right <= right
+  expect top <= area.top <= top + 12 and bottom - 12 <= area.bottom <= bottom
+}
+
+test "cloth that lies askew is trimmed until no corner has lid in it" {
+  picture = on_lid(245, is_askew_cloth)
+  :lid(area) = find_border(picture) else panic("the lid wasn't found")
+  expect is_askew_cloth(each(area.left, area.right), each(area.top, area.bottom))
+  expect area.width() >= 120 and area.height() >= 80
+}
+
+fn is_askew_cloth(x: Int, y: Int) -> Bool { 20 <= x + y / 14 < 180 and 15 <= y - x / 14 < 135 }
+
+test "cloth that fills the scan has no border, even with a label in its corner" {
+  var picture = woven.picture()
+  expect find_border(picture) is :absent
+  paint(edit picture, 0, 0, 14, 12, 245)
+  expect find_border(picture) is :absent
+  expect find_border(noise(Shape { width: each(1, 200), height: 3, channels: 1 }, 1)) is :absent
+}
+
+test "smooth cloth isn't taken for the lid around its label, or around its stripes" {
+  var labeled = plain(60), striped = plain(245)
+  paint(edit labeled, 60, 50, 70, 50, 240)
+  for x in 30..200 by 60 { paint(edit striped, x, 0, 4, 160, 30) }
+  expect find_border(labeled) is not :lid(_)
+  expect find_border(striped) is :absent
+}
+
+test "a check on a ground like the lid's has a doubtful border" {
+  var picture = plain(245)
+  for x in 44..160 by 36 { paint(edit picture, x, 24, 4, 112, 30) }
+  for y in 32..136 by 36 { paint(edit picture, 32, y, 128, 4, 30) }
+  expect find_border(picture) == :doubtful(Area { left: 40, top: 32, right: 152, bottom: 128 })
+}
