@@ -1,13 +1,10 @@
 // Lays a repeat out as a length of cloth: straight, evenly lit, and with no flaws or seams.
-import math { pi }
+import ./grain { skews }
 import ./grid { Grid }
 import ./picture { Picture, Shape, max_side }
 import ./repeat { Layout, Repeat, Step, place_bits, shading_bits }
 import ./search/rounding { rounded_step }
 import ./vector { Vector }
-
-// A scan that's askew by less than this many radians, about 5 degrees, was meant to be straight.
-const max_skew = 0.09
 
 // How many pixels there are in some distance, across and down, in the scan and in the length.
 pub data Resolutions { scan: Vector, length: Vector }
@@ -15,13 +12,10 @@ pub data Resolutions { scan: Vector, length: Vector }
 // Returns none if the length's pixels are too large to step across the tile.
 pub fn lay_out(tile: Picture, scanned: Layout, shape: Shape, resolutions: Resolutions) -> Repeat? {
   Resolutions { scan, length } = resolutions
-  angle = skew(tile.shape, scanned, scan)
-  (sin, cos) = (angle.sin(), angle.cos())
-  layout = Layout {
-    right: try step(scanned, Vector { x: cos * scan.x, y: sin * scan.y }.times(1.0 / length.x)),
-    down: try step(scanned, Vector { x: -sin * scan.x, y: cos * scan.y }.times(1.0 / length.y)),
-  }
-
+  (level, upright) = skews(tile, scanned, scan)
+  right = Vector { x: level.cos() * scan.x, y: level.sin() * scan.y }.times(1.0 / length.x)
+  down = Vector { x: -upright.sin() * scan.x, y: upright.cos() * scan.y }.times(1.0 / length.y)
+  layout = Layout { right: try step(scanned, right), down: try step(scanned, down) }
   is_coarser = length.x < scan.x or length.y < scan.y
   even(if is_coarser { softened(tile, layout) } else { tile }, layout, shape)
 }
@@ -41,19 +35,6 @@ fn step(layout: Layout, move: Vector) -> Step? {
   right = Vector.of(layout.right.across, layout.right.down).times(move.x)
   down = Vector.of(layout.down.across, layout.down.down).times(move.y)
   rounded_step(right.plus(down).times(1.0 / F64(1 << place_bits)))
-}
-
-// How far clockwise the cloth was turned on the scanner, going by a direction that's nearly
-// straight.
-fn skew(tile: Shape, layout: Layout, resolution: Vector) -> F64 {
-  (across, down) = layout.directions(tile.width, tile.height) else return 0.0
-  for direction in [across, down, across.plus(down), across.minus(down)] {
-    angle = (direction.y / resolution.y).atan2(direction.x / resolution.x)
-    from_straight = (angle + pi / 4.0).floor_mod(pi / 2.0) - pi / 4.0
-    if from_straight.abs() <= max_skew { return from_straight }
-  }
-
-  0.0
 }
 
 // Blurs the tile by the size of the length's pixels, so that a weave too fine for them makes no

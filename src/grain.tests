@@ -1,0 +1,48 @@
+import math { tau }
+import ./repeat { Step, place_bits }
+import ./search/lattice { Lattice }
+
+// The skews, in whole tenths of a degree, of a tile with lines of some boldness along each side.
+fn skews_of(lattice: Lattice, along_across: F64, along_down: F64) -> (Int?, Int?) {
+  shape = Shape { width: 16, height: 16, channels: 1 }
+  samples = List.filled_by(256, at => {
+    (s, t) = (tau * F64(at % 16) / 16.0, tau * F64(at / 16) / 16.0)
+    value = 128.0 + along_down * s.sin() + along_across * t.sin() + 20.0 * (4.0 * (s + t)).sin()
+    u8(value.to_int_clamped(0, 255))
+  })
+
+  layout = Layout { right: step(lattice, Vector.of(1, 0)), down: step(lattice, Vector.of(0, 1)) }
+  (level, upright) = skews(Picture { shape, samples }, layout, Vector.of(1, 1))
+  ((1800.0 * level / pi).round().to_int(), (1800.0 * upright / pi).round().to_int())
+}
+
+fn step(lattice: Lattice, move: Vector) -> Step {
+  Vector { x, y } = lattice.repeats_in(move).times(F64(16 << place_bits))
+  Step {
+    across: i32(x.to_int_clamped(-99_999, 999_999)),
+    down: i32(y.to_int_clamped(-99_999, 999_999)),
+  }
+}
+
+// Its sides are turned clockwise by these many degrees.
+fn turned(across: F64, down: F64) -> Lattice {
+  (a, d) = (across.to_radians(), down.to_radians())
+  Lattice {
+    across: Vector { x: a.cos(), y: a.sin() }.times(50.0),
+    down: Vector { x: -d.sin(), y: d.cos() }.times(50.0),
+  }
+}
+
+test "stripes are straightened by the stripes, and not by the repeat across them" {
+  expect skews_of(turned(4.5, -1.0), 0.0, 60.0) == (some(-10), some(-10))
+  expect skews_of(turned(1.0, -4.5), 60.0, 0.0) == (some(10), some(10))
+}
+
+test "a check that was pulled out of square is straightened both ways" {
+  expect skews_of(turned(8.0, 6.5), 30.0, 60.0) == (some(80), some(65))
+}
+
+test "a check on the bias, and a tilted pattern with no lines, are left as they are" {
+  expect skews_of(turned(30.0, 30.0), 40.0, 40.0) == (some(0), some(0))
+  expect skews_of(turned(8.0, 8.0), 0.0, 0.0) == (some(0), some(0))
+}
