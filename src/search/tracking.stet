@@ -10,6 +10,7 @@ import ../picture { Picture }
 import ../vector { Symmetric, Vector }
 import ./field { Field, Node, Sighting, Spring, trend }
 import ./lattice { Candidate, Lattice }
+import ./lighting { keep_slow_light }
 import ./pyramid { Pyramid }
 import ./tile { Cell, Comparison, Tile }
 
@@ -22,6 +23,9 @@ const tracking_repeats = 24
 // Past this many repeats, the noise that's left in the tile costs only 1 or 2% of the patches'
 // bytes.
 pub const averaged_repeats = 32
+
+// A vote on a small tile takes in this much cloth, so that a flaw can't win it by chance.
+const voting_pixels = 1_500_000
 
 // The differences in a cell aren't independent, so they say this much less than they seem to.
 const dependence = 16.0
@@ -127,6 +131,39 @@ pub fn Fit.finished(self, picture: Picture, density: F64) -> Fit {
   fit
 }
 
+// Returns the fit with a tile of what most of the repeats agree on, and with only the light as its
+// shading. Each node's own shade would hide a band that the tile lacks. Whole cells vote, and so do
+// single pixels if the threads are lined up.
+pub fn Fit.agreed(self, picture: Picture, density: F64, by_pixel: Bool) -> Fit {
+  // It starts again from a plain mean, since the first few repeats may have had a flaw in them.
+  var fit = Fit { ..self, tile: @tile.resampled(density), usual_error: 1e9 }
+  for edit node in fit.field.nodes { node = Node { offset: node.offset } }
+  repeats = max(averaged_repeats, voting_pixels / (fit.tile.width * fit.tile.height))
+
+  // A flaw's trace in the tile fades with each round, so each can be stricter.
+  for (allowance, doubtful, leniency) in [(300.0, 0.4, 4.0), (60.0, 0.2, 1.0), (10.0, 0.1, 0.3)] {
+    fit.average(picture, repeats, 1.0)
+    comparisons = fit.compare_all(picture)
+    fit.usual_error = median_error(comparisons) + allowance
+    for at, found in comparisons {
+      trust = if found is some(seen) { fit.trust(seen).powi(2) } else { 0.0 }
+      fit.field.nodes[at].trust = trust
+      if found is some(seen) { fit.field.nodes[at].shade = seen.shade }
+    }
+
+    keep_slow_light(edit fit.field, doubtful)
+    fit.usual_error = if by_pixel { leniency * fit.usual_error } else { 1e9 }
+  }
+
+  for rate in [F32(1.0), 1.5, 1.3] { fit.average(picture, repeats, rate) }
+  for at, edit node in fit.field.nodes { node.trust = @field.nodes[at].trust }
+  fit
+}
+
+fn Fit.compare_all(self, picture: Picture) -> List<Comparison?> {
+  parallel.filled_by(@field.nodes.size, at => @tile.compare(picture, @field.cell(at)))
+}
+
 fn Fit.outlier(self) -> F32 { F32(9.0 * @usual_error + 1.0) }
 
 fn median_error(comparisons: [Comparison?]) -> F64 {
@@ -160,7 +197,7 @@ fn Fit.spring(self, comparison: Comparison) -> Spring {
 
 // Compares every cell with the tile, and updates the whole field at once.
 fn Fit.adjust(edit self, picture: Picture) {
-  comparisons = parallel.filled_by(@field.nodes.size, at => @tile.compare(picture, @field.cell(at)))
+  comparisons = @compare_all(picture)
   var trusted = List<Comparison?>()
   for at, found in comparisons {
     if @field.nodes[at].trust >= 0.5 { trusted.push(found) }

@@ -46,3 +46,24 @@ test "goes around a label in the middle, and doesn't trust it" {
   expect worst_miss(fit, stretched, 28) < 0.25
   expect fit.field.node_at(Vector.of(160, 96)).trust < 0.1
 }
+
+test "the agreed tile has no trace of a flaw or a label, with only three repeats each way" {
+  cloth = Cloth {
+    shape: Shape { width: 200, height: 200, channels: 1 },
+    lattice: Lattice { across: Vector.of(64, 0), down: Vector.of(0, 64) },
+  }
+
+  var picture = Cloth { ..cloth, shadow: 0.1, noise: 2 }.picture()
+  paint(edit picture, 0, 100, 200, 3, 255)
+  paint(edit picture, 20, 140, 50, 40, 250)
+  unwarped = Fit {
+    tile: Tile.new(picture, cloth.lattice),
+    field: Field.new(cloth.shape),
+    usual_error: 1e9,
+  }
+
+  fit = unwarped.agreed(picture, 1.0, by_pixel: each(true, false))
+  for at, sample in fit.tile.picture(1, fit.field.mean_shade()).samples {
+    expect (F64(sample) - 0.95 * cloth.color(Vector.of(at % 64, at / 64), 0)).abs() < 5.0
+  }
+}

@@ -31,7 +31,7 @@ pub fn whole_pattern(picture: Picture, stored: Repeat?) -> Repeat? {
   var repeats = parallel
     .map(larger.first_items(max_candidates), candidate => {
       rough = follow(pyramid, candidate)
-      fit = rough.finished(picture, densities[likely_density(picture, rough)])
+      fit = rough.agreed(picture, densities[likely_density(picture, rough)], by_pixel: true)
       to_repeat(fit.tile, fit.field, 32, 64)
     })
     .filter_map(found => found)
