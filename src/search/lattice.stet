@@ -3,6 +3,7 @@
 // A cloth often has several: the weave, a check, and perhaps an overcheck. Each is offered as a
 // candidate, since only the size of the file can say which is best.
 import parallel
+import ../picture { Shape }
 import ../vector { Symmetric, Vector }
 import ./correlation { Correlation }
 import ./pyramid { Pyramid }
@@ -19,6 +20,26 @@ pub fn Lattice.area(self) -> F64 { @across.cross(@down).abs() }
 // Returns how many of each vector make up a move.
 pub fn Lattice.repeats_in(self, move: Vector) -> Vector {
   Vector { x: move.cross(@down), y: @across.cross(move) }.times(1.0 / @across.cross(@down))
+}
+
+pub fn Lattice.narrowest(self) -> F64 { min(@across.length(), @down.length()) }
+
+// Whether it's much larger than a weave both ways, as a check's is and a stripe's isn't.
+pub fn Lattice.is_broad(self) -> Bool { @narrowest() >= 64.0 }
+
+// A flaw is only kept out of a tile if there are about three repeats, so that two outvote it.
+pub const repeats_to_outvote = 2.7
+
+// Whether a picture has room for this many repeats each way.
+pub fn Lattice.fits(self, shape: Shape, repeats: F64) -> Bool {
+  all = @times(repeats)
+  has_room(shape, all.across)
+    and has_room(shape, all.down)
+    and all.area() <= F64(shape.pixel_count())
+}
+
+fn has_room(shape: Shape, move: Vector) -> Bool {
+  move.x.abs() <= F64(shape.width) and move.y.abs() <= F64(shape.height)
 }
 
 // The lattice is in the picture's own pixels. `level` is the copy in which it showed most clearly.

@@ -6,6 +6,7 @@ import parallel
 import ../picture { Picture, Shape }
 import ../repeat { Loom, Repeat }
 import ./lattice { Lattice, candidates }
+import ./misses { Misses }
 import ./pyramid { Pyramid }
 import ./rounding { to_repeat }
 import ./search { likely_density, max_candidates, densities }
@@ -20,9 +21,18 @@ const square = 4
 // A square that's missed by this many levels is simply wrong, and a larger miss counts for no more.
 const plain_miss = F32(24)
 
-// Returns none if nothing in the picture repeats.
+// Returns none if no repeat accounts for the picture's pattern.
 pub fn whole_pattern(picture: Picture, stored: Repeat?) -> Repeat? {
-  pyramid = Pyramid.of(picture)
+  (pyramid, shape) = (Pyramid.of(picture), picture.shape)
+  repeat = try fullest(pyramid, stored)
+  (across, down) = try repeat.layout.directions(repeat.tile.shape.width, repeat.tile.shape.height)
+  drawn = Picture { shape, samples: Loom.new(repeat, shape).rows(0, shape.height) }
+  misses = Misses.of(pyramid, Pyramid.of(drawn), Lattice { across, down }, true)
+  if misses.is_whole { repeat } else { none }
+}
+
+fn fullest(pyramid: Pyramid, stored: Repeat?) -> Repeat? {
+  picture = pyramid.level(0)
   least_area = if stored is some(repeat) { 1.5 * area(repeat) } else { 0.0 }
   larger = candidates(pyramid).filter(found => {
     found.score >= least_score and found.lattice.area() > least_area

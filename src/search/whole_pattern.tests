@@ -35,6 +35,12 @@ test "with no stored repeat, the picture's own is found if it has one" {
   expect area_chosen(noise(weave.shape, 1), none) is none
 }
 
+test "lines that don't repeat leave the cloth with no repeat, though its weave has one" {
+  var picture = weave.picture()
+  for x in [31, 77, 190, 215, 302] { paint(edit picture, x, 0, 3, 200, 240) }
+  expect area_chosen(picture, stored_weave()) is none
+}
+
 test "a larger repeat that has taken in a margin isn't preferred" {
   // The last three squares are margin. The larger repeat matches them, at the cost of two of cloth.
   smaller: [F32] = [1.0, 1.0, 1.0, 1.0, 200.0, 200.0, 200.0]
