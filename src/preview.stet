@@ -43,21 +43,17 @@ pub fn plan(contents: Contents, request: Request) -> Preview {
     channels: contents.shape.channels,
   }
 
-  (source, is_mirrored) =
-    source_of(swatch.picture_of(contents), contents.repeat?.decode(contents.shape))
+  (source, is_mirrored) = source_of(swatch.picture_of(contents))
   repeat = lay_out(source.tile, source.layout, shape, resolutions) else fail Impossible.too_coarse
   Preview { shape, details: Details { ..contents.details, scale }, repeat, is_mirrored }
 }
 
 // The repeat to make a length from, and whether it's only the cloth's mirror images.
-fn source_of(take scan: Picture, stored: Repeat?) -> (Repeat, Bool) {
+fn source_of(take scan: Picture) -> (Repeat, Bool) {
   border = find_border(scan)
   cloth = if border is :lid(area) { scan.cropped(area) } else { scan }
-  var pattern = whole_pattern(cloth, if border is :lid(_) { none } else { stored })
-  if pattern is none and border is :doubtful(area) {
-    pattern = whole_pattern(cloth.cropped(area), none)
-  }
-
+  var pattern = whole_pattern(cloth)
+  if pattern is none and border is :doubtful(area) { pattern = whole_pattern(cloth.cropped(area)) }
   if pattern is some(repeat) { (repeat, false) } else { (mirrored(cloth), true) }
 }
 

@@ -21,9 +21,18 @@ pub fn Correlation.score(self, x: Int, y: Int) -> F64 {
   @scores[y.abs() * (2 * @x_reach + 1) + @x_reach + if y < 0 { -x } else { x }]
 }
 
+// Scores each shift by two pictures of one size, which count equally.
+pub fn Correlation.averaged(self, other: Correlation) -> Correlation {
+  require @x_reach == other.x_reach, @y_reach == other.y_reach
+
+  scores = List.filled_by(@scores.size, at => 0.5 * (@scores[at] + other.scores[at]))
+  Correlation { x_reach: @x_reach, y_reach: @y_reach, scores }
+}
+
 data Window { left: Int, top: Int, width: Int, height: Int }
 
-pub fn Correlation.of(picture: Picture) -> Correlation {
+// Detail of under `unseen` levels counts as matching at any shift.
+pub fn Correlation.of(picture: Picture, unseen: F64 = 0.0) -> Correlation {
   window = busiest_window(picture)
   Window { width, height, .. } = window
   (x_reach, y_reach) = (width * 3 / 5, height * 3 / 5)
@@ -40,7 +49,8 @@ pub fn Correlation.of(picture: Picture) -> Correlation {
       upper = energy.inside(max(-x, 0), 0, width - max(x, 0), height - y)
       lower = energy.inside(max(x, 0), y, width - max(-x, 0), height)
       product = F64(products.real[y * products.width + x.floor_mod(products.width)])
-      scores.push(F32(product / ((upper + 1.0) * (lower + 1.0)).sqrt()))
+      even = unseen * unseen * F64((width - x.abs()) * (height - y))
+      scores.push(F32((product + even) / ((upper + even + 1.0) * (lower + even + 1.0)).sqrt()))
     }
   }
 

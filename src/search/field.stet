@@ -154,6 +154,13 @@ pub fn Field.mean_shade(self) -> Color {
   mean
 }
 
+// The even stretch that best fits the nodes that are trusted.
+pub fn Field.mean_stretch(self) -> Pull {
+  trend(List.filled_by(@nodes.size, at => {
+    Sighting { point: @center(at), offset: @nodes[at].offset, weight: @nodes[at].trust }
+  }))
+}
+
 // An offset that was seen at a point.
 pub data Sighting { point: Vector, offset: Vector, weight: F64 }
 

@@ -27,6 +27,9 @@ pub fn Lattice.narrowest(self) -> F64 { min(@across.length(), @down.length()) }
 // Whether it's much larger than a weave both ways, as a check's is and a stripe's isn't.
 pub fn Lattice.is_broad(self) -> Bool { @narrowest() >= 64.0 }
 
+// With fewer repeats than this in a picture, part of the tile would be seen only once.
+pub const fewest_repeats = 1.9
+
 // A flaw is only kept out of a tile if there are about three repeats, so that two outvote it.
 pub const repeats_to_outvote = 2.7
 
@@ -40,6 +43,14 @@ pub fn Lattice.fits(self, shape: Shape, repeats: F64) -> Bool {
 
 fn has_room(shape: Shape, move: Vector) -> Bool {
   move.x.abs() <= F64(shape.width) and move.y.abs() <= F64(shape.height)
+}
+
+// Whether they have nearly the same points, even if by different vectors.
+pub fn Lattice.is_like(self, other: Lattice) -> Bool {
+  if @across.minus(other.across).length() + @down.minus(other.down).length() < 1.0 { return true }
+  (across, down) = (@repeats_in(other.across), @repeats_in(other.down))
+  (across.cross(down).abs() - 1.0).abs() < 0.1
+    and [across.x, across.y, down.x, down.y].all(count => (count - count.round()).abs() < 0.03)
 }
 
 // The lattice is in the picture's own pixels. `level` is the copy in which it showed most clearly.
@@ -58,8 +69,13 @@ const shortest_repeat_in_copy = 8.0
 const tolerances = [0.97, 0.85, 0.6]
 
 // Returns the distinct candidates, with the clearest first.
-pub fn candidates(pyramid: Pyramid) -> List<Candidate> {
-  correlations = parallel.filled_by(pyramid.size(), level => Correlation.of(pyramid.level(level)))
+pub fn candidates(pyramid: Pyramid) -> List<Candidate> { candidates_in(correlate(pyramid)) }
+
+pub fn correlate(pyramid: Pyramid, unseen: F64 = 0.0) -> List<Correlation> {
+  parallel.filled_by(pyramid.size(), level => Correlation.of(pyramid.level(level), unseen))
+}
+
+pub fn candidates_in(correlations: [Correlation]) -> List<Candidate> {
   var found = List<Candidate>()
   for level, correlation in correlations {
     all_peaks = peaks(correlation)
@@ -83,6 +99,68 @@ pub fn candidates(pyramid: Pyramid) -> List<Candidate> {
   }
 
   kept
+}
+
+// Returns candidates for a whole pattern, with the clearest first. Each level offers its
+// commanding peaks, and for stripes, one of those with a repeat of the weave along them.
+pub fn commanding_candidates(correlations: [Correlation], shape: Shape) -> List<Candidate> {
+  all_peaks = parallel.map(correlations, peaks)
+  along = pick_pair(all_peaks[0], 0.9).map(pair => sharpened(pair.0.shift, correlations[..1]))
+  var found = List<Candidate>()
+  for level, level_peaks in all_peaks {
+    scale = F64(1 << level)
+    long = commanding(level_peaks).filter(peak => {
+      peak.shift.length() >= shortest_repeat_in_copy
+        and has_room(shape, peak.shift.times(fewest_repeats * scale))
+    })
+
+    for tolerance in [0.9, 0.99] {
+      (first, second) = pick_pair(long, tolerance) else continue
+      coarse = reduced(first.shift, second.shift)
+      lattice = Lattice {
+        across: sharpened(coarse.across, correlations[..=level]),
+        down: sharpened(coarse.down, correlations[..=level]),
+      }
+
+      found.push(Candidate { lattice, level, score: min(first.score, second.score) })
+    }
+
+    weave = along else continue
+    crossing = long.filter(peak => are_independent(peak.shift, weave.times(4.0)))
+    stripe = shortest_good(crossing, 0.9) else continue
+    var lattice = reduced(weave, stripe.shift.times(scale))
+    edit wide = if lattice.across.length() > lattice.down.length() {
+      lattice.across
+    } else {
+      lattice.down
+    }
+
+    wide = sharpened(wide.times(1.0 / scale), correlations[..=level])
+
+    // A check also has stripes, so it goes first unless they're plainly clearer.
+    found.push(Candidate { lattice, level, score: stripe.score - 0.05 })
+  }
+
+  found
+    .filter(candidate => are_independent(candidate.lattice.across, candidate.lattice.down))
+    .sorted_by(candidate => -candidate.score)
+}
+
+// Returns the peaks that are the highest for a good way around, with the shortest first. The weave
+// has a peak every few pixels, but most are beside a higher one, and a pattern's isn't.
+fn commanding(all_peaks: [Peak]) -> List<Peak> {
+  by_score = all_peaks.sorted_by(peak => -peak.score)
+  var kept = List<Peak>()
+  for at, peak in by_score {
+    reach = 0.4 * peak.shift.length()
+    is_below = by_score[..at].any(higher => {
+      min(higher.shift.minus(peak.shift).length(), higher.shift.plus(peak.shift).length()) < reach
+    })
+
+    if not is_below { kept.push(peak) }
+  }
+
+  kept.sorted_by(peak => peak.shift.length())
 }
 
 fn is_short(lattice: Lattice) -> Bool {
@@ -144,7 +222,7 @@ fn shortest_good(some_peaks: [Peak], tolerance: F64) -> Peak? {
 }
 
 // Whether they're more than about 20 degrees apart, and span enough to hold a tile.
-fn are_independent(a: Vector, b: Vector) -> Bool {
+pub fn are_independent(a: Vector, b: Vector) -> Bool {
   area = a.cross(b).abs()
   area > 0.35 * a.length() * b.length() and area > 2.0 * max(a.length(), b.length())
 }

@@ -2,7 +2,7 @@
 import ../grid { Grid, Spacing, Value, least_spacing }
 import ../repeat { Layout, Repeat, Step, max_shading, place_bits, shading_bits, warp_bits }
 import ../vector { Vector }
-import ./field { Field, Sighting, trend }
+import ./field { Field }
 import ./tile { Color, Tile }
 
 // Returns none if the fit is so wild that its numbers are out of range.
@@ -14,14 +14,7 @@ pub fn to_repeat(
 ) -> Repeat? {
   // The layout takes the cloth's mean stretch, so that the warp is small and a length is true to
   // size.
-  stretch = trend(List.filled_by(field.nodes.size, at => {
-    Sighting {
-      point: field.center(at),
-      offset: field.nodes[at].offset,
-      weight: field.nodes[at].trust,
-    }
-  }))
-
+  stretch = field.mean_stretch()
   layout = Layout {
     right: try rounded_step(tile.move(Vector.of(1, 0).plus(stretch.per_x))),
     down: try rounded_step(tile.move(Vector.of(0, 1).plus(stretch.per_y))),

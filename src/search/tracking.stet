@@ -14,8 +14,9 @@ import ./lighting { keep_slow_light }
 import ./pyramid { Pyramid }
 import ./tile { Cell, Comparison, Tile }
 
-// `usual_error` is the mean squared difference from the tile in an ordinary cell.
-pub data Fit { tile: Tile, field: Field, usual_error: F64 }
+// `usual_error` is the mean squared difference from the tile in an ordinary cell. A cell is still
+// ordinary with `allowance` more than that.
+pub data Fit { tile: Tile, field: Field, usual_error: F64, allowance: F64 = 0.0 }
 
 // Tracking needs only a rough tile, so it averages this many repeats at most.
 const tracking_repeats = 24
@@ -33,13 +34,25 @@ const dependence = 16.0
 // How firmly a new node is held to its neighbors' guess: 1 over a likely miss squared, in pixels.
 const guess_stiffness = 4.0
 
-pub fn follow(pyramid: Pyramid, candidate: Candidate) -> Fit {
+// Below the level `finest`, the field is only enlarged, and the tile is left blank.
+pub fn follow(
+  pyramid: Pyramid,
+  candidate: Candidate,
+  finest: Int = 0,
+  allowance: F64 = 0.0,
+) -> Fit {
   var level = candidate.level
   var field = Field.new(pyramid.level(level).shape)
   var lattice = candidate.lattice.times(1.0 / F64(1 << level))
   var seed = best_seed(pyramid.level(level), lattice)
   loop {
-    fit = fit_level(pyramid.level(level), lattice, field, seed)
+    picture = pyramid.level(level)
+    fit = if level >= finest {
+      fit_level(picture, lattice, field, seed, allowance)
+    } else {
+      Fit { tile: Tile.new(picture, lattice), field, usual_error: 1e9 }
+    }
+
     if level == 0 { return fit }
     level -= 1
     (field, lattice, seed) =
@@ -102,11 +115,17 @@ fn nearest_pixel(picture: Picture, point: Vector) -> [u8] {
   picture.rows(y, y + 1)[x * shape.channels..(x + 1) * shape.channels]
 }
 
-fn fit_level(picture: Picture, lattice: Lattice, take field: Field, seed: Vector) -> Fit {
+fn fit_level(
+  picture: Picture,
+  lattice: Lattice,
+  take field: Field,
+  seed: Vector,
+  allowance: F64,
+) -> Fit {
   first = field.nearest(seed)
   reach = (0.5 * seed_side(lattice) / F64(least_spacing)).ceil().to_int_clamped()
   seed_cells = field.around(first, reach).map(at => field.cell(at))
-  var fit = Fit { tile: Tile.new(picture, lattice), field, usual_error: 1e9 }
+  var fit = Fit { tile: Tile.new(picture, lattice), field, usual_error: 1e9, allowance }
   for _ in 0..2 {
     fit.tile.average(picture, seed_cells, 1.0, fit.outlier())
     fit.usual_error = median_error(seed_cells.map(cell => fit.tile.compare(picture, cell)))
@@ -136,7 +155,7 @@ pub fn Fit.finished(self, picture: Picture, density: F64) -> Fit {
 // single pixels if the threads are lined up.
 pub fn Fit.agreed(self, picture: Picture, density: F64, by_pixel: Bool) -> Fit {
   // It starts again from a plain mean, since the first few repeats may have had a flaw in them.
-  var fit = Fit { ..self, tile: @tile.resampled(density), usual_error: 1e9 }
+  var fit = Fit { ..self, tile: @tile.resampled(density), usual_error: 1e9, allowance: 0.0 }
   for edit node in fit.field.nodes { node = Node { offset: node.offset } }
   repeats = max(averaged_repeats, voting_pixels / (fit.tile.width * fit.tile.height))
 
@@ -164,7 +183,7 @@ fn Fit.compare_all(self, picture: Picture) -> List<Comparison?> {
   parallel.filled_by(@field.nodes.size, at => @tile.compare(picture, @field.cell(at)))
 }
 
-fn Fit.outlier(self) -> F32 { F32(9.0 * @usual_error + 1.0) }
+fn Fit.outlier(self) -> F32 { F32(9.0 * (@usual_error + @allowance) + 1.0) }
 
 fn median_error(comparisons: [Comparison?]) -> F64 {
   errors = comparisons.filter_map(found => found?.error).sorted_by(error => error)
@@ -186,7 +205,7 @@ pub fn Fit.average(edit self, picture: Picture, repeats: Int, rate: F32) {
 }
 
 fn Fit.trust(self, comparison: Comparison) -> F64 {
-  excess = comparison.error / (4.0 * @usual_error + 4.0)
+  excess = comparison.error / (4.0 * (@usual_error + @allowance) + 4.0)
   1.0 / (1.0 + excess * excess)
 }
 

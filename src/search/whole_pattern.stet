@@ -2,66 +2,172 @@
 //
 // A swatch file has the repeat that saved the most bytes, if any did. That may be just the weave,
 // with an overcheck left to the patches. A length has no patches, so it needs the whole pattern.
+// That's found again from the restored cloth, and is only used if it accounts for what's there.
 import parallel
-import ../picture { Picture, Shape }
+import ../picture { Picture }
 import ../repeat { Loom, Repeat }
-import ./lattice { Lattice, candidates }
-import ./misses { Misses }
+import ./field { Field }
+import ./lattice { Candidate, Lattice, fewest_repeats, repeats_to_outvote }
+import ./misses { Misses, first_level }
+import ./pixel_grid { exact_fit }
+import ./proposals { Proposer }
 import ./pyramid { Pyramid }
 import ./rounding { to_repeat }
-import ./search { likely_density, max_candidates, densities }
-import ./tracking { follow }
+import ./search { densities, likely_density }
+import ./tracking { Fit, follow }
 
-// A fainter repeat than this isn't one that anybody would see.
-const least_score = 0.3
+const most_rounds = 6
+const attempts_per_round = 4
 
-// Differences are averaged over squares of this side, so that noise doesn't hide a missing line.
-const square = 4
+// A miss of twice a plain one is simply wrong, and a larger miss counts for no more.
+const plain_miss = F32(2)
 
-// A square that's missed by this many levels is simply wrong, and a larger miss counts for no more.
-const plain_miss = F32(24)
+// On a smooth ground, a cell with a line in it misses by far more than most, and must still count.
+const line_allowance = 100.0
+
+// Following the threads gives the sharpest tile. But if the pattern isn't a whole number of the
+// weave's repeats, they pull it out of line, and only the pattern can be followed.
+type Following = threads | pattern
+
+data Attempt { candidate: Candidate, following: Following }
+
+// `drawn` is the repeat as it lies on the cloth, at `first_level`. `error` is the mean squared
+// miss.
+data Trial {
+  attempt: Attempt,
+  repeat: Repeat,
+  lattice: Lattice,
+  field: Field,
+  drawn: Picture,
+  misses: Misses,
+  error: F64,
+}
 
 // Returns none if no repeat accounts for the picture's pattern.
-pub fn whole_pattern(picture: Picture, stored: Repeat?) -> Repeat? {
-  (pyramid, shape) = (Pyramid.of(picture), picture.shape)
-  repeat = try fullest(pyramid, stored)
-  (across, down) = try repeat.layout.directions(repeat.tile.shape.width, repeat.tile.shape.height)
-  drawn = Picture { shape, samples: Loom.new(repeat, shape).rows(0, shape.height) }
-  misses = Misses.of(pyramid, Pyramid.of(drawn), Lattice { across, down }, true)
-  if misses.is_whole { repeat } else { none }
+pub fn whole_pattern(picture: Picture) -> Repeat? {
+  cloth = Pyramid.of(picture)
+  found = try best_trial(cloth)
+  (on_whole_pixels(cloth, found) else found).repeat
 }
 
-fn fullest(pyramid: Pyramid, stored: Repeat?) -> Repeat? {
-  picture = pyramid.level(0)
-  least_area = if stored is some(repeat) { 1.5 * area(repeat) } else { 0.0 }
-  larger = candidates(pyramid).filter(found => {
-    found.score >= least_score and found.lattice.area() > least_area
-  })
+// Tries a few lattices at a time, and takes the next from what the best so far has missed. Returns
+// none unless the best accounts for the pattern.
+fn best_trial(cloth: Pyramid) -> Trial? {
+  (picture, proposer) = (cloth.level(0), Proposer.new(cloth))
+  var waiting = proposer.first().map(Attempt.of), tried = List<Attempt>()
+  var trials = List<Trial>(), leader: Int? = none, is_whole = false
+  for round in 0..most_rounds {
+    trials.append(run_all(next_attempts(waiting, edit tried, picture), cloth))
+    places = List.filled_by(trials.size, at => at)
+    whole = places.filter(at => trials[at].is_whole_among(trials, picture))
+    is_whole = not whole.is_empty()
+    at = try best_of(trials, if is_whole { whole } else { places })
+    if at == leader and is_whole { break }
+    if at == leader { continue }
+    leader = at
+    Trial { attempt, field, drawn, misses, .. } = trials[at]
+    var proposed = proposer.after(attempt.candidate, field, drawn, misses.leftover)
+    if round == 0 and not is_whole {
+      proposed = proposed.first_items(2) + proposer.by_texture(field) + proposed
+    }
 
-  var repeats = parallel
-    .map(larger.first_items(max_candidates), candidate => {
-      rough = follow(pyramid, candidate)
-      fit = rough.agreed(picture, densities[likely_density(picture, rough)], by_pixel: true)
-      to_repeat(fit.tile, fit.field, 32, 64)
-    })
-    .filter_map(found => found)
-
-  if stored is some(repeat) { repeats.push(repeat) }
-  repeats.sort_by(area)
-  if repeats.size <= 1 { return repeats.pop() }
-  misses = repeats.map(repeat => square_misses(picture, repeat))
-  var best = 0
-  for at in 1..repeats.size {
-    if is_fuller(misses[at], misses[best]) { best = at }
+    waiting = [attempt.other_way()] + proposed.map(Attempt.of) + waiting
   }
 
-  repeats[best]
+  if is_whole { trials[try leader] } else { none }
 }
 
-fn area(repeat: Repeat) -> F64 {
-  (across, down) =
-    repeat.layout.directions(repeat.tile.shape.width, repeat.tile.shape.height) else return 0.0
-  Lattice { across, down }.area()
+fn run_all(attempts: [Attempt], cloth: Pyramid) -> List<Trial> {
+  parallel.map(attempts, attempt => attempt.run(cloth)).filter_map(trial => trial)
+}
+
+// Takes the first few that are new, and that the picture has room for.
+fn next_attempts(waiting: [Attempt], edit tried: List<Attempt>, picture: Picture) -> List<Attempt> {
+  var attempts = List<Attempt>()
+  for attempt in waiting {
+    if attempts.size == attempts_per_round { break }
+    lattice = attempt.candidate.lattice
+    is_new = not tried.any(other => {
+      other.following == attempt.following and other.candidate.lattice.is_like(lattice)
+    })
+
+    if is_new and lattice.fits(picture.shape, fewest_repeats) {
+      attempts.push(attempt)
+      tried.push(attempt)
+    }
+  }
+
+  attempts
+}
+
+// Following the pattern is quicker and surer, where it has some breadth each way.
+fn Attempt.of(candidate: Candidate) -> Attempt {
+  is_broad = candidate.level >= 2 and candidate.lattice.is_broad()
+  Attempt { candidate, following: if is_broad { :pattern } else { :threads } }
+}
+
+fn Attempt.other_way(self) -> Attempt {
+  is_coarse = @candidate.level >= 2 and @following is :threads
+  Attempt { ..self, following: if is_coarse { :pattern } else { :threads } }
+}
+
+fn Attempt.run(self, cloth: Pyramid) -> Trial? {
+  picture = cloth.level(0)
+
+  // The pattern is followed in a copy that's too small to show the threads.
+  finest = match @following {
+    :threads => 0
+    :pattern => min(if @candidate.lattice.narrowest() > 512.0 { 3 } else { 2 }, @candidate.level)
+  }
+
+  rough = follow(cloth, @candidate, finest, line_allowance)
+  density = densities[likely_density(picture, rough)]
+  Trial.of(self, cloth, rough.agreed(picture, density, by_pixel: finest == 0))
+}
+
+fn Trial.of(attempt: Attempt, cloth: Pyramid, fit: Fit) -> Trial? {
+  repeat = try to_repeat(fit.tile, fit.field, 32, 64)
+  (across, down) = try repeat.layout.directions(repeat.tile.shape.width, repeat.tile.shape.height)
+  lattice = Lattice { across, down }
+  shape = cloth.level(0).shape
+  drawing = Picture { shape, samples: Loom.new(repeat, shape).rows(0, shape.height) }
+  drawn = Pyramid.of(drawing)
+  misses = Misses.of(cloth, drawn, lattice, attempt.following is :threads)
+  error = misses.sizes.sum(size => F64(min(size, plain_miss)).powi(2)) / F64(misses.sizes.size)
+  small = drawn.level(first_level(cloth))
+  Trial { attempt, repeat, lattice, field: fit.field, drawn: small, misses, error }
+}
+
+// A design that repeats on whole pixels can be copied exactly.
+fn on_whole_pixels(cloth: Pyramid, followed: Trial) -> Trial? {
+  exact = try Trial.of(followed.attempt, cloth, try exact_fit(cloth.level(0), followed.lattice))
+  is_as_good = exact.misses.is_whole and exact.error <= followed.error + 0.001
+  if is_as_good and exact.lattice.area() < 4.5 * followed.lattice.area() { exact } else { none }
+}
+
+// What a repeat misses can't be put down to uneven yarn if another misses far less.
+fn Trial.is_whole_among(self, trials: [Trial], picture: Picture) -> Bool {
+  @misses.is_whole and not trials.any(rival => {
+    rival.lattice.fits(picture.shape, repeats_to_outvote)
+      and not rival.lattice.is_like(@lattice)
+      and @error > 1.6 * rival.error + 0.03
+  })
+}
+
+// Returns the place of the smallest of these repeats that no larger one is fuller than.
+fn best_of(trials: [Trial], among: [Int]) -> Int? {
+  places = among.sorted_by(at => trials[at].lattice.area())
+  var best = try places.first()
+  for at in places[1..] {
+    if trials[at].improves_on(trials[best]) { best = at }
+  }
+
+  best
+}
+
+fn Trial.improves_on(self, smaller: Trial) -> Bool {
+  if @lattice.area() < 1.2 * smaller.lattice.area() { return @error < smaller.error }
+  is_fuller(@misses.sizes, smaller.misses.sizes)
 }
 
 // Whether a larger repeat mends much of what a smaller one misses, and spoils little. One that has
@@ -71,36 +177,10 @@ fn is_fuller(larger: [F32], smaller: [F32]) -> Bool {
   for at, miss in smaller {
     (before, after) = (F64(min(miss, plain_miss)), F64(min(larger[at], plain_miss)))
     if min(before, after) == F64(plain_miss) { continue }
-    missed += before * before + 0.25
+    missed += before * before + 0.005
     mended += max(before * before - after * after, 0.0)
     spoiled += max(after * after - before * before, 0.0)
   }
 
   mended > 0.2 * missed and spoiled < 0.2 * mended
-}
-
-// For each square, how far the repeat's mean is from the picture's in the worst channel.
-fn square_misses(picture: Picture, repeat: Repeat) -> List<F32> {
-  Shape { width, height, channels } = picture.shape
-  loom = Loom.new(repeat, picture.shape)
-  parallel
-    .filled_by(height / square, strip => {
-      (top, bottom) = (strip * square, (strip + 1) * square)
-      (scanned, drawn) = (picture.rows(top, bottom), loom.rows(top, bottom))
-      List.filled_by(width / square, column => {
-        var worst = 0
-        for channel in 0..channels {
-          var total = 0
-          for pixel in 0..square * square {
-            at = (pixel / square * width + column * square + pixel % square) * channels + channel
-            total += Int(scanned[at]) - Int(drawn[at])
-          }
-
-          worst = max(worst, total.abs())
-        }
-
-        F32(worst) / F32(square * square)
-      })
-    })
-    .flat_map(strip => strip)
 }

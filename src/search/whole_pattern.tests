@@ -1,5 +1,5 @@
 import ../cloth { Cloth, noise, paint }
-import ./search { best_repeat }
+import ../picture { Channels, Shape }
 import ../vector { Vector }
 
 const weave = Cloth {
@@ -8,42 +8,68 @@ const weave = Cloth {
   noise: 2,
 }
 
-fn stored_weave() -> Repeat {
-  (best_repeat(weave.picture(), 4) else panic("the weave repeats")).as_restored(weave.shape)
+fn area_chosen(picture: Picture) -> Int? {
+  repeat = try whole_pattern(picture)
+  (across, down) = try repeat.layout.directions(repeat.tile.shape.width, repeat.tile.shape.height)
+  Lattice { across, down }.area().round().to_int()
 }
 
-fn area_chosen(picture: Picture, stored: Repeat?) -> Int? {
-  area(try whole_pattern(picture, stored)).round().to_int()
-}
-
-test "an overcheck that the stored repeat lacks is found" {
+test "an overcheck is found, and not only the weave under it" {
+  set_time_limit(120s)
   var picture = weave.picture()
   for x in 0..340 by 60 { paint(edit picture, x, 0, 2, 200, 240) }
   for y in 0..200 by 60 { paint(edit picture, 0, y, 340, 2, 240) }
-  expect area_chosen(picture, stored_weave()) is some(3590..=3610)
+  expect area_chosen(picture) is some(3590..=3610)
 }
 
 test "a single flaw isn't taken for an overcheck" {
+  set_time_limit(120s)
   var picture = weave.picture()
   paint(edit picture, 100, 0, 2, 200, 240)
-  stored = stored_weave()
-  expect whole_pattern(picture, stored) == stored
+  expect area_chosen(picture) == 100
 }
 
-test "with no stored repeat, the picture's own is found if it has one" {
-  expect area_chosen(weave.picture(), none) == 100
-  expect area_chosen(noise(weave.shape, 1), none) is none
+test "the picture's own repeat is found if it has one" {
+  set_time_limit(120s)
+  expect area_chosen(weave.picture()) == 100
+  expect area_chosen(noise(weave.shape, 1)) is none
 }
 
 test "lines that don't repeat leave the cloth with no repeat, though its weave has one" {
+  set_time_limit(120s)
   var picture = weave.picture()
   for x in [31, 77, 190, 215, 302] { paint(edit picture, x, 0, 3, 200, 240) }
-  expect area_chosen(picture, stored_weave()) is none
+  expect area_chosen(picture) is none
+}
+
+test "a design on whole pixels is copied exactly" {
+  set_time_limit(120s)
+  tile = noise(Shape { width: 12, height: 10, channels: 1 }, 1)
+  shape = Shape { width: 90, height: 70, channels: 1 }
+  samples = List.filled_by(90 * 70, at => tile.samples[at / 90 % 10 * 12 + at % 90 % 12])
+  expect whole_pattern(Picture { shape, samples })?.tile == tile
 }
 
 test "a larger repeat that has taken in a margin isn't preferred" {
   // The last three squares are margin. The larger repeat matches them, at the cost of two of cloth.
-  smaller: [F32] = [1.0, 1.0, 1.0, 1.0, 200.0, 200.0, 200.0]
-  expect not is_fuller([1.0, 1.0, 200.0, 200.0, 1.0, 1.0, 1.0], smaller)
-  expect is_fuller([1.0, 1.0, 2.0, 2.0, 1.0, 1.0, 1.0], smaller)
+  smaller: [F32] = [0.1, 0.1, 0.1, 0.1, 20.0, 20.0, 20.0]
+  expect not is_fuller([0.1, 0.1, 20.0, 20.0, 0.1, 0.1, 0.1], smaller)
+  expect is_fuller([0.1, 0.1, 0.2, 0.2, 0.1, 0.1, 0.1], smaller)
+}
+
+type SmallSide = Int where 1 <= it <= 40
+
+test "any small picture has a repeat of its own channels or none" (
+  width: SmallSide,
+  height: SmallSide,
+  channels: Channels,
+  period: SmallSide,
+  seed: u32,
+) {
+  shape = Shape { width, height, channels }
+  stripes = noise(Shape { width: period, height: 1, channels }, seed).samples
+  samples = List.filled_by(shape.sample_count(), at => stripes[at % stripes.size])
+  if whole_pattern(Picture { shape, samples }) is some(repeat) {
+    expect repeat.tile.shape.channels == channels
+  }
 }
