@@ -46,8 +46,22 @@ data Trial {
 // Returns none if no repeat accounts for the picture's pattern.
 pub fn whole_pattern(picture: Picture) -> Repeat? {
   cloth = Pyramid.of(picture)
-  found = try best_trial(cloth)
+  found = try (by_way_of_a_copy(cloth) else best_trial(cloth))
   (on_whole_pixels(cloth, found) else found).repeat
+}
+
+// A large scan is slow to try a lattice on, so a broad pattern is looked for in a copy first.
+fn by_way_of_a_copy(cloth: Pyramid) -> Trial? {
+  level = first_level(cloth) - 1
+  if level <= 0 { return none }
+  small = (try best_trial(Pyramid.of(cloth.level(level)))).attempt.candidate
+
+  // A narrow repeat is the weave's, which the copy may have blurred.
+  if small.lattice.narrowest() < 32.0 { return none }
+  lattice = small.lattice.times(F64(1 << level))
+  candidate = Candidate { ..small, lattice, level: small.level + level }
+  trials = run_all(Following.all.map(following => Attempt { candidate, following }), cloth)
+  trials.filter(trial => trial.misses.is_whole).min_by(trial => trial.error)
 }
 
 // Tries a few lattices at a time, and takes the next from what the best so far has missed. Returns
