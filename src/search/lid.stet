@@ -143,14 +143,16 @@ fn Mask.is_cloth(self, area: Area, patches: [Patch]) -> Bool {
     return false
   }
 
-  // A white label inside looks like lid too, so some of that is allowed if the border is a clear
-  // one.
+  // A white label inside looks like lid too. Any other color that's also inside is the pattern's,
+  // unless it's along the whole of an edge.
   plain_edges = Edge.all.count(edge => @share(strip(@whole, edge)) >= 0.9)
-  if @share(area) >= (if plain_edges > 0 { 0.25 } else { 0.1 }) { return false }
+  is_white = @lid.color[0] >= 200.0
+  most_inside = if plain_edges > 0 { 0.25 } else if is_white { 0.1 } else { 0.005 }
+  if @share(area) >= most_inside { return false }
 
-  // A label is small and mostly smooth, and a plain stripe at the scan's edge is along only that.
+  // A label is small and mostly smooth. A cloth's own plain stripe runs along only one edge.
   woven = inside.count(at => patches[at].roughness > 1.3 * @lid.roughness + 0.5)
-  (is_woven, is_white) = (2 * woven > inside.size, @lid.color[0] >= 200.0)
+  is_woven = 2 * woven > inside.size
   is_large = 4 * area.size() >= @whole.size()
   if is_large { is_woven or is_white or plain_edges >= 2 } else { is_woven and is_white }
 }

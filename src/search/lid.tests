@@ -56,3 +56,9 @@ test "a check on a ground like the lid's has a doubtful border" {
   for y in 32..136 by 36 { paint(edit picture, 32, y, 128, 4, 30) }
   expect find_border(picture) == :doubtful(Area { left: 40, top: 32, right: 152, bottom: 128 })
 }
+
+test "the smooth, dark squares of a check aren't taken for wedges of lid" {
+  var picture = woven.picture()
+  for at in 0..9 { paint(edit picture, at % 3 * 68, at / 3 * 56, 16, 16, 20) }
+  expect find_border(picture) is not :lid(_)
+}
