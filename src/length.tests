@@ -69,3 +69,15 @@ test "mirror images meet edge to edge" {
   expect drawn(mirrored(picture), Shape { width: 5, height: 3, channels: 1 }, same).samples
     == [1, 2, 2, 1, 1, 3, 4, 4, 3, 3, 3, 4, 4, 3, 3]
 }
+
+test "mirror images keep their size when the scan's pixels are oblong" {
+  shape = Shape { width: 3, height: 3, channels: 1 }
+  slope = Picture { shape, samples: [0, 20, 40, 100, 120, 140, 200, 220, 240] }
+  (scan, samples) = each(
+    (Vector.of(200, 100), [0, 20, 40, 50, 70, 90, 100, 120, 140]),
+    (Vector.of(100, 200), [0, 10, 20, 100, 110, 120, 200, 210, 220]),
+  )
+
+  square = Resolutions { scan, length: Vector.of(200, 200) }
+  expect drawn(mirrored(slope), shape, square).samples.map(sample => Int(sample)) == samples
+}

@@ -15,7 +15,8 @@ import plain_png
 GRAY, SLATE, NAVY, GREEN = (95, 95, 102), (78, 78, 84), (30, 40, 100), (30, 105, 55)
 BLACK, CHALK, WHITE, RED = (25, 25, 28), (195, 195, 190), (230, 230, 225), (185, 40, 40)
 BLUE, TAN = (90, 130, 200), (190, 175, 140)
-SIDE = 640  # of each length, in pixels
+DPI = 200  # Every size here is in pixels at this resolution, whatever the scan's is.
+SIDE = 640  # of each length
 
 
 @dataclasses.dataclass
@@ -34,6 +35,8 @@ class Scan:
     is_cut_askew: bool = False
     blemish: str = ""
     answers: tuple = ("pattern",)  # and "mirror", where that's right
+    dpi: tuple = (DPI, DPI)  # across and down
+    length_dpis: tuple = (None,)  # A length is judged at each of these. None is the scan's own.
 
     def rows(self):
         rng = random.Random(self.name)
@@ -50,9 +53,10 @@ class Scan:
 
         turn, lean = math.radians(self.skew), math.radians(self.shear)
         cos, sin = math.cos(turn), math.sin(turn)
-        for y in range(-top, height + bottom):
-            row, noise = bytearray(), iter(rng.randbytes(3 * (left + width + right)))
-            for x in range(-left, width + right):
+        xs = sampled(-left, width + right, self.dpi[0])
+        for y in sampled(-top, height + bottom, self.dpi[1]):
+            row, noise = bytearray(), iter(rng.randbytes(3 * len(xs)))
+            for x in xs:
                 u = cos * (x - width / 2) + sin * (y - height / 2) + width / 2
                 v = cos * (y - height / 2) - sin * (x - width / 2) + height / 2
                 across, down = (u, v) if self.is_cut_askew else (x, y)
@@ -67,6 +71,28 @@ class Scan:
                     color = warp[i] if (i + j) % 4 < 2 else weft[j]
                 row += bytes(min(int(light * c) + next(noise) % 5, 255) for c in color)
             yield bytes(row)
+
+
+def sampled(start, end, dpi):
+    return [start + n * DPI / dpi for n in range((end - start) * dpi // DPI)]
+
+
+def per_meter(dpis):
+    return tuple(round(dpi / 0.0254) for dpi in dpis)
+
+
+def shrunk(rows, across, down):
+    """Averages RGB pixels in blocks."""
+    if across == down == 1:
+        return rows
+    small = []
+    for top in range(0, len(rows), down):
+        row = bytearray(len(rows[top]) // across)
+        for k in range(3):
+            parts = [line[3 * x + k::3 * across] for line in rows[top:top + down] for x in range(across)]
+            row[k::3] = bytes(round(sum(block) / len(block)) for block in zip(*parts))
+        small.append(bytes(row))
+    return small
 
 
 def blurred(values, width):
@@ -119,20 +145,33 @@ def fault_in(rows, scan):
     return None
 
 
-def judge(scan):
-    def run(*arguments):
-        return subprocess.run([os.environ["PROGRAM"], *arguments], check=True, capture_output=True, text=True)
+def run(*arguments):
+    return subprocess.run([os.environ["PROGRAM"], *arguments], check=True, capture_output=True, text=True)
 
-    png, swatch, length = (f"{scan.name}.{ending}" for ending in ("png", "swatch", "length.png"))
-    plain_png.write(png, list(scan.rows()), 3, (7874, 7874), level=1)
-    run("encode", png, swatch)
-    made = run("length", swatch, length, "--length", f"{SIDE}px", "--width", f"{SIDE}px")
+
+def judge_length(swatch, scan, dpi):
+    """Says what's wrong with a length that's made from a swatch file of the scan."""
+    length, inches = f"{scan.name}.length.png", f"{SIDE / DPI}in"
+    options = ["--dpi", str(dpi)] if dpi else []
+    made = run("length", swatch, length, "--length", inches, "--width", inches, *options)
+    dpis = (dpi, dpi) if dpi else scan.dpi
+    across, down = (each // DPI for each in dpis)
+    if plain_png.size_and_scale(length) != ((SIDE * across, SIDE * down), per_meter(dpis)):
+        return "its size or scale is wrong"
     if "no repeat" in made.stderr:
         return None if "mirror" in scan.answers else "it's mirrored"
     assert made.stdout + made.stderr == ""
     if "pattern" not in scan.answers:
         return "it should be mirrored"
-    return fault_in(plain_png.read_rows(length), scan)
+    return fault_in(shrunk(plain_png.read_rows(length), across, down), scan)
+
+
+def judge(scan):
+    png, swatch = f"{scan.name}.png", f"{scan.name}.swatch"
+    plain_png.write(png, list(scan.rows()), 3, per_meter(scan.dpi), level=1)
+    run("encode", png, swatch)
+    faults = [(dpi, judge_length(swatch, scan, dpi)) for dpi in scan.length_dpis]
+    return ", and ".join(f"{fault} at {dpi or 'its own'} dpi" for dpi, fault in faults if fault)
 
 
 def judge_all(scans):
