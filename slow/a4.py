@@ -1,10 +1,14 @@
 #!/usr/bin/env python3
-"""Runs each command on an A4 scan at 600 dpi. Run it in an empty folder, with the program's path in
-PROGRAM."""
+"""Runs each command on A4 scans at 600 dpi, and judges their lengths. Run it in an empty folder, with
+the program's path in PROGRAM."""
 import pathlib
 import sys
 
 sys.path.insert(0, str(pathlib.Path(__file__).resolve().parent.parent / "test"))
 import large
+from checks import judge_all
+from large_lengths import at_600_dpi
 
-large.flawed_design(4960, 7016)
+if __name__ == "__main__":
+    large.flawed_design(4960, 7016)
+    judge_all(at_600_dpi((1654, 2339)))

@@ -6,6 +6,7 @@ import concurrent.futures
 import dataclasses
 import itertools
 import math
+import operator
 import os
 import random
 import subprocess
@@ -17,6 +18,7 @@ BLACK, CHALK, WHITE, RED = (25, 25, 28), (195, 195, 190), (230, 230, 225), (185,
 BLUE, TAN = (90, 130, 200), (190, 175, 140)
 DPI = 200  # Every size here is in pixels at this resolution, whatever the scan's is.
 SIDE = 640  # of each length
+NOISE, CLIPPED = bytes(n % 5 for n in range(256)), [min(n, 255) for n in range(512)]
 
 
 @dataclasses.dataclass
@@ -54,23 +56,24 @@ class Scan:
         turn, lean = math.radians(self.skew), math.radians(self.shear)
         cos, sin = math.cos(turn), math.sin(turn)
         xs = sampled(-left, width + right, self.dpi[0])
+        has_lid, has_label, thread, stretch = any(self.lid), self.blemish == "label", self.thread, self.stretch
         for y in sampled(-top, height + bottom, self.dpi[1]):
-            row, noise = bytearray(), iter(rng.randbytes(3 * len(xs)))
+            row, noise = [], rng.randbytes(3 * len(xs)).translate(NOISE)
             for x in xs:
                 u = cos * (x - width / 2) + sin * (y - height / 2) + width / 2
                 v = cos * (y - height / 2) - sin * (x - width / 2) + height / 2
                 across, down = (u, v) if self.is_cut_askew else (x, y)
                 light = 1.04 - 0.08 * x / width
-                if any(self.lid) and not (0 <= across < width and 0 <= down < height):
+                if has_lid and not (0 <= across < width and 0 <= down < height):
                     color, light = (243, 243, 243), 1
-                elif self.blemish == "label" and 0.15 < x / width < 0.4 and 0.6 < y / height < 0.75:
+                elif has_label and 0.15 < x / width < 0.4 and 0.6 < y / height < 0.75:
                     color = BLACK if y % 16 < 5 and x * x % 7 < 3 else (240, 238, 230)
                 else:
-                    i = int(start + (u + lean * v + self.stretch * math.sin(x / 230 + y / 170)) / self.thread)
-                    j = int(start + (v + self.stretch * math.cos(x / 190 - y / 250)) / self.thread)
+                    i = int(start + (u + lean * v + stretch * math.sin(x / 230 + y / 170)) / thread)
+                    j = int(start + (v + stretch * math.cos(x / 190 - y / 250)) / thread)
                     color = warp[i] if (i + j) % 4 < 2 else weft[j]
-                row += bytes(min(int(light * c) + next(noise) % 5, 255) for c in color)
-            yield bytes(row)
+                row += light * color[0], light * color[1], light * color[2]
+            yield bytes(map(CLIPPED.__getitem__, map(operator.add, map(int, row), noise)))
 
 
 def sampled(start, end, dpi):

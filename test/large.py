@@ -11,7 +11,8 @@ rng = random.Random(1)
 
 
 def run(*arguments):
-    subprocess.run([os.environ["PROGRAM"], *arguments], check=True, stdout=subprocess.DEVNULL)
+    """Returns what the program printed to standard error."""
+    return subprocess.run([os.environ["PROGRAM"], *arguments], check=True, capture_output=True, text=True).stderr
 
 
 def each_command(rows, channels):
@@ -20,19 +21,27 @@ def each_command(rows, channels):
     run("info", "scan.swatch")
     run("restore", "scan.swatch", "restored.png")
     assert plain_png.size_and_scale("restored.png") == plain_png.size_and_scale("scan.png")
-    run("length", "scan.swatch", "length.png", "--length", "2m", "--width", "150cm", "--dpi", "50")
+    message = run("length", "scan.swatch", "length.png", "--length", "2m", "--width", "150cm", "--dpi", "50")
     assert plain_png.size_and_scale("length.png") == ((2954, 3938), (1969, 1969))
+    return message
 
 
 def flawed_design(width, height):
     tile = [(rng.randbytes(3 * 211) * (width // 211 + 1))[:3 * width] for _ in range(190)]
     rows = [tile[y % 190] for y in range(height)]
     rows[height // 3] = bytes(3 * width)
-    each_command(rows, 3)
+    assert each_command(rows, 3) == ""
     assert os.path.getsize("scan.swatch") < 200_000
+
+    # A length is the design, with no flaw. It's long enough to pass the row where that was.
+    tall = height // 3 + 1
+    assert run("length", "scan.swatch", "length.png", "--length", f"{tall}px", "--width", "450px") == ""
+    for y, row in enumerate(plain_png.read_rows("length.png")):
+        assert all(abs(a - b) <= 4 for a, b in zip(row, tile[y % 190])), f"row {y} isn't the design's"
+    assert plain_png.size_and_scale("length.png") == ((450, tall), SCALE)
 
 
 if __name__ == "__main__":
     flawed_design(2362, 3543)
-    each_command([rng.randbytes(1 << 20) for _ in range(2)], 1)
-    each_command([rng.randbytes(2) for _ in range(1 << 20)], 1)
+    assert "no repeat" in each_command([rng.randbytes(1 << 20) for _ in range(2)], 1)
+    assert "no repeat" in each_command([rng.randbytes(2) for _ in range(1 << 20)], 1)
