@@ -1,4 +1,6 @@
 import ./cloth { noise, paint }
+import ./repeat { Loom }
+import ./swatch_file { unpack }
 
 test "cloth with no repeat is mirrored without its lid" {
   var scan = noise(Shape { width: 120, height: 100, channels: 1 }, 1)
@@ -16,4 +18,32 @@ test "a check on a ground as white as the lid is still found" {
   for y in 52..220 by 36 { paint(edit scan, 52, y, 196, 4, 30) }
   (source, is_mirrored) = source_of(scan)
   expect not is_mirrored and source.tile.shape == Shape { width: 36, height: 36, channels: 1 }
+}
+
+// The first release made these. test/saved_files.py judges larger ones.
+const flawed: [u8] = embed "golden/flawed.swatch"
+const design: [u8] = embed "golden/design.swatch"
+
+fn planned(file: [u8], length: Str) -> Preview {
+  distance = Distance.read(length) else panic("it's a distance")
+  plan(unpack(file), Request { length: distance, width: none, dpi: none })
+}
+
+test "a length from a saved file has its repeat, and not its white flaw or corner" {
+  Preview { shape, repeat, is_mirrored, .. } = planned(flawed, "1cm")
+  expect not is_mirrored and shape == Shape { width: 96, height: 118, channels: 3 }
+  tile = repeat.tile.shape
+  (across, down) = repeat.layout.directions(tile.width, tile.height) else panic("it has an area")
+  expect (across.length() - 7.6).abs() < 0.1 and (down.length() - 8.9).abs() < 0.1
+  pixels = Loom.new(repeat, shape).rows(0, 118)
+  expect pixels.chunks(3).all(pixel => pixel.any(sample => sample < 200))
+}
+
+test "a length from a saved design is that design, without its flaw" {
+  swatch_rows = swatch.restore(design).picture
+  Preview { shape, repeat, .. } = planned(design, "200px")
+  loom = Loom.new(repeat, shape)
+  for y in 0..200 {
+    expect loom.rows(y, y + 1) == swatch_rows.rows(y % 10, y % 10 + 1)
+  }
 }

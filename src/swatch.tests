@@ -2,7 +2,7 @@ import crc
 import random
 import ./cloth { Cloth, noise, paint }
 import ./grid { Grid, Value }
-import ./picture { Channels, Details, Scale, Shape }
+import ./picture { Channels, ColorChunk, Details, Scale, Shape }
 import ./repeat { Layout, Repeat, Step, max_shading }
 
 type SmallSide = Int where 1 <= it <= 24
@@ -151,4 +151,35 @@ const saved_swatch: [u8] = embed "golden/flawed.swatch"
 
 test "a file from the first release is still restored to the same pixels" {
   expect crc.crc32(0, restore(saved_swatch).picture.samples) == 0xd936fa66
+}
+
+// The first release made these too. They have the other numbers of channels, a second band, flat
+// blocks, a limit of 0 and a repeat on whole pixels.
+const gray_lossless: [u8] = embed "golden/gray-lossless.swatch"
+const gray_alpha: [u8] = embed "golden/gray-alpha.swatch"
+const tartan_alpha: [u8] = embed "golden/tartan-alpha.swatch"
+const design: [u8] = embed "golden/design.swatch"
+
+test "each kind of file from the first release is still restored to the same pixels" {
+  (file, width, height, channels, checksum) = each(
+    (gray_lossless, 19, 270, 1, 0xc192e11b),
+    (gray_alpha, 35, 70, 2, 0x403a045c),
+    (design, 150, 110, 3, 0xd0eadb61),
+    (tartan_alpha, 170, 270, 4, 0xd6f3cf22),
+  )
+
+  picture = restore(file).picture
+  expect picture.shape == Shape { width, height, channels }
+  expect crc.crc32(0, picture.samples) == checksum
+}
+
+test "a file from the first release keeps its scale and color chunks" {
+  expect restore(gray_lossless).details == Details {}
+  expect restore(gray_alpha).details == Details {
+    scale: Scale { across: 11811, down: 23622, is_metric: true },
+    color_chunks: [
+      ColorChunk { kind: :gamma, body: [0, 0, 0xb1, 0x8f] },
+      ColorChunk { kind: :srgb, body: [0] },
+    ],
+  }
 }
