@@ -30,7 +30,7 @@ pub fn decode(shape: Shape, bands: [List<u8>], loom: Loom?, limit: Limit) -> Pic
     top = start / shape.row_size()
     band = band_shape(shape, top)
     expected = loom?.rows(top, top + band.height)
-    blocks.decode(band, bands[top / band_rows], expected, limit, edit rows)
+    rows.copy_from(blocks.decode(band, bands[top / band_rows], expected, limit))
   })
 
   Picture { shape, samples }

@@ -6,24 +6,14 @@
 //
 // After the stream is a checksum of the restored samples. A decoder that predicted even one sample
 // differently would draw nonsense from there on, so it has to be able to tell.
+part proofs/blocks
+
 import ./damage { Damage }
-import ./entropy { Decoder, Encoder, Odds }
-import ./limit { Correction, Limit, correction, is_within }
-import ./picture { Shape }
-import ./predictor { Predictor, run_length }
-
-pub const block_side = run_length
-
-type Kind =
-  | clean   // The repeat meets the limit everywhere.
-  | patch   // Each sample is predicted from the repeat, and corrected.
-  | direct  // Each sample is predicted from its neighbors, and corrected.
-  | flat    // One color meets the limit everywhere.
-
-type Color = [u8; 4]
-
-// The color only matters if the block is flat.
-data Block { kind: Kind, color: Color }
+import ./entropy { Decoder, Encoder }
+import ./headers { Block, Color, Headers, block_side }
+import ./limit { Limit, is_within, meets_limit }
+import ./picture { Shape, sample_at }
+import ./rows { RowCoder, suits }
 
 data Area { left: Int, top: Int, right: Int, bottom: Int }
 
@@ -36,93 +26,199 @@ fn block_area(shape: Shape, left: Int, top: Int) -> Area {
   }
 }
 
-pub simd fn encode(shape: Shape, scanned: [u8], expected: [u8]?, limit: Limit) -> List<u8> {
-  require scanned.size == shape.sample_count()
-
-  var encoder = Encoder.new(), headers = Headers.new(shape), predictor = Predictor.new(shape, limit)
-  for top in 0..shape.height by block_side {
-    var blocks = List<Block>()
-    for left in 0..shape.width by block_side {
-      area = block_area(shape, left, top)
-      block = choose(shape, scanned, expected, area, headers.last.color, limit)
-      headers.put(edit encoder, block)
-      blocks.push(block)
-    }
-
-    for y in top..min(top + block_side, shape.height) {
-      row = row_of(shape, scanned, y)
-      if expected is some(samples) { predictor.set_expected(row_of(shape, samples, y)) }
-      restore_row(blocks, edit predictor, (sample, predicted, edit odds) => {
-        steps = correction(row[sample], predicted, limit)
-        encoder.put(edit odds, steps)
-        steps
-      })
-
-      predictor.next_row()
-    }
-  }
-
-  concat([encoder.finish(), predictor.checksum.le_bytes()])
+// Whether the repeat, if there is one, has been drawn for the whole band.
+fn fits(shape: Shape, expected: [u8]?) -> Bool {
+  if expected is some(samples) { samples.size == shape.sample_count() } else { true }
 }
 
-pub simd fn decode(shape: Shape, coded: [u8], expected: [u8]?, limit: Limit, edit restored: [u8]) {
-  require restored.size == shape.sample_count()
+pub simd fn encode(shape: Shape, scanned: [u8], expected: [u8]?, limit: Limit) -> List<u8> {
+  require scanned.size == shape.sample_count(), fits(shape, expected)
+
+  // The decoder accepts every band that this codes, and restores it to within the limit.
+  claim decode(shape, result, expected, limit) returns restored
+    and meets_limit(restored, scanned, limit)
+
+  var encoder = Encoder.new(), headers = Headers.new(shape), coder = RowCoder.new(shape, limit)
+  var blocks = List<Block>()
+  for y in 0..shape.height {
+    invariant coder.shape == shape and coder.limit == limit and headers.channels == shape.channels
+    invariant y % block_side == 0
+      or all_suit(blocks, y / block_side * block_side, shape, scanned, expected, limit)
+
+    // Whatever these bytes go on to become, their decoder is in step so far.
+    invariant every coded: List<u8> {
+      if coded.size >= 4 and encoder.reader(coded[..coded.size - 4]) is some(now) {
+        decode.given(shape, coded, expected, limit).after(y).decoder == now
+          and decode.given(shape, coded, expected, limit).after(y).headers == headers
+          and decode.given(shape, coded, expected, limit).after(y).blocks == blocks
+          and identical(decode.given(shape, coded, expected, limit).after(y).coder, coder)
+          and meets_limit(
+            decode.given(shape, coded, expected, limit).after(y).restored,
+            scanned[..y * shape.row_size()],
+            limit,
+          )
+      }
+    }
+
+    if y % block_side == 0 {
+      blocks = put_blocks(edit encoder, edit headers, y, shape, scanned, expected, limit)
+    }
+
+    coder.put_row(edit encoder, blocks, row_of(shape, scanned, y), expected_row(shape, expected, y))
+  }
+
+  stream = encoder.finish()
+  coded = concat([stream, coder.checksum.le_bytes()])
+  prove coded[..coded.size - 4] == stream and coded.le32(coded.size - 4) == coder.checksum
+  coded
+}
+
+// The samples grow as they're read, so that a false size can't claim memory by itself.
+pub simd fn decode(shape: Shape, coded: [u8], expected: [u8]?, limit: Limit) -> List<u8> {
+  require fits(shape, expected)
+  claim never panics
+  claim terminates
+  claim if succeeds { result.size == shape.sample_count() }
 
   stream_size = coded.size - 4
   checksum = coded.le32(stream_size) else fail Damage.malformed
   var decoder = Decoder.new(coded[..stream_size])
-  var headers = Headers.new(shape)
-  var predictor = Predictor.new(shape, limit)
-  for top in 0..shape.height by block_side {
-    var blocks = List<Block>()
-    for _ in 0..shape.width by block_side { blocks.push(headers.get(edit decoder)) }
-    if expected is none and blocks.any(block => block.kind is :clean | :patch) {
-      fail Damage.malformed
+  var headers = Headers.new(shape), coder = RowCoder.new(shape, limit)
+  var blocks = List<Block>(), restored = List<u8>()
+  for y in 0..shape.height {
+    invariant coder.shape == shape and restored.size == y * shape.row_size()
+    invariant y == 0 or blocks.size == shape.width.ceil_div(block_side)
+
+    if y % block_side == 0 {
+      blocks = get_blocks(edit decoder, edit headers, shape, expected is not none)
     }
 
-    for y in top..min(top + block_side, shape.height) {
-      if expected is some(samples) { predictor.set_expected(row_of(shape, samples, y)) }
-      restore_row(blocks, edit predictor, (_, _, edit odds) => {
-        Correction.of(decoder.get(edit odds)) else fail Damage.malformed
-      })
-
-      predictor.copy_row(edit restored[y * shape.row_size()..(y + 1) * shape.row_size()])
-      predictor.next_row()
-    }
+    restored.append(coder.get_row(edit decoder, blocks, expected_row(shape, expected, y)))
   }
 
   decoder.finish()
-  if predictor.checksum != checksum { fail Damage.malformed }
+  if coder.checksum != checksum { fail Damage.malformed }
+  restored
+}
+
+// Chooses how to code each block in the row of them that starts at `top`.
+inline fn put_blocks(
+  edit encoder: Encoder,
+  edit headers: Headers,
+  top: Int,
+  shape: Shape,
+  scanned: [u8],
+  expected: [u8]?,
+  limit: Limit,
+) -> List<Block> {
+  proved require scanned.size == shape.sample_count(),
+    fits(shape, expected),
+    0 <= top < shape.height
+  proved require headers.channels == shape.channels
+  claim headers.channels == shape.channels
+    and all_suit(result, top, shape, scanned, expected, limit)
+  claim every input: List<u8> {
+    if encoder.reader(input) is some(after) {
+      (old encoder).reader(input) is some(before)
+        and got_blocks(before, old headers, shape, expected is not none) returns _
+        and got_blocks(before, old headers, shape, expected is not none) is some(got)
+        and got == (result, headers, after)
+    }
+  }
+
+  var blocks = List<Block>()
+  for column in 0..shape.width.ceil_div(block_side) {
+    invariant headers.channels == shape.channels and blocks.size == column
+    invariant every at, block in blocks {
+      suits_area(block, at * block_side, top, shape, scanned, expected, limit)
+    }
+
+    invariant every input: List<u8> {
+      if encoder.reader(input) is some(now) {
+        (old encoder).reader(input) is some(before)
+          and get_blocks.given(before, old headers, shape, expected is not none)
+              .after(column).decoder
+            == now
+          and get_blocks.given(before, old headers, shape, expected is not none)
+              .after(column).headers
+            == headers
+          and get_blocks.given(before, old headers, shape, expected is not none)
+              .after(column).blocks
+            == blocks
+      }
+    }
+
+    block = choose(shape, scanned, expected, column * block_side, top, headers.last.color, limit)
+    headers.put(edit encoder, block)
+    blocks.push(block)
+  }
+
+  prove every input: List<u8> {
+    if encoder.reader(input) is not none {
+      (old encoder).reader(input) is some(before)
+        and get_blocks.given(before, old headers, shape, expected is not none).passes()
+          == blocks.size
+    }
+  }
+
+  blocks
+}
+
+fn get_blocks(
+  edit decoder: Decoder,
+  edit headers: Headers,
+  shape: Shape,
+  has_repeat: Bool,
+) -> List<Block> {
+  claim never panics
+  claim terminates
+  claim if succeeds { result.size == shape.width.ceil_div(block_side) }
+
+  var blocks = List<Block>()
+  for column in 0..shape.width.ceil_div(block_side) {
+    invariant blocks.size == column
+
+    block = headers.get(edit decoder)
+    if block.kind is :clean | :patch and not has_repeat { fail Damage.malformed }
+    blocks.push(block)
+  }
+
+  blocks
 }
 
 fn row_of(shape: Shape, samples: [u8], y: Int) -> [u8] {
+  proved require samples.size == shape.sample_count(), 0 <= y < shape.height
+  claim never panics
+  claim result.size == shape.row_size()
+
   samples[y * shape.row_size()..(y + 1) * shape.row_size()]
 }
 
-inline fn restore_row<E>(
-  blocks: [Block],
-  edit predictor: Predictor,
-  correct: fn(Int, u8, edit Odds) -> Correction fails E,
-) {
-  for column, block in blocks {
-    left = column * block_side
-    match block.kind {
-      :clean => predictor.keep_expected(left)
-      :patch => predictor.restore(:repeat, left, correct)
-      :direct => predictor.restore(:neighbors, left, correct)
-      :flat => predictor.fill(left, block.color)
-    }
-  }
+fn expected_row(shape: Shape, expected: [u8]?, y: Int) -> [u8]? {
+  proved require fits(shape, expected), 0 <= y < shape.height
+
+  row_of(shape, try expected, y)
 }
 
 fn choose(
   shape: Shape,
   scanned: [u8],
   expected: [u8]?,
-  area: Area,
+  left: Int,
+  top: Int,
   last_color: Color,
   limit: Limit,
 ) -> Block {
+  proved require scanned.size == shape.sample_count(), fits(shape, expected)
+  proved require 0 <= left < shape.width, 0 <= top < shape.height
+  claim suits_area(result, left, top, shape, scanned, expected, limit)
+  claim if result.kind is :clean | :patch { expected is not none }
+  claim every channel in 0..4 {
+    (result.kind is :flat and channel < shape.channels)
+      or result.color[channel] == last_color[channel]
+  }
+
+  area = block_area(shape, left, top)
   if expected is some(samples) and is_clean(shape, scanned, samples, area, limit) {
     return Block { kind: :clean, color: last_color }
   }
@@ -136,10 +232,28 @@ fn choose(
 }
 
 fn Area.row(self, shape: Shape, samples: [u8], y: Int) -> [u8] {
+  proved require samples.size == shape.sample_count(), 0 <= y < shape.height, @is_in(shape)
+
   row_of(shape, samples, y)[@left * shape.channels..@right * shape.channels]
 }
 
 fn is_clean(shape: Shape, scanned: [u8], expected: [u8], area: Area, limit: Limit) -> Bool {
+  proved require scanned.size == shape.sample_count(),
+    expected.size == shape.sample_count(),
+    area.is_in(shape)
+  claim if result {
+    every y in area.top..area.bottom {
+      every channel in 0..shape.channels {
+        every x in area.left..area.right {
+          (
+            sample_at(row_of(shape, expected, y), shape.channels, x, channel)
+              - sample_at(row_of(shape, scanned, y), shape.channels, x, channel)
+          ).abs() <= limit
+        }
+      }
+    }
+  }
+
   every y in area.top..area.bottom {
     is_within(area.row(shape, expected, y), area.row(shape, scanned, y), limit)
   }
@@ -147,6 +261,10 @@ fn is_clean(shape: Shape, scanned: [u8], expected: [u8], area: Area, limit: Limi
 
 // Compares rough versions of the two predictions, which is far quicker than coding the block twice.
 simd fn does_repeat_help(shape: Shape, scanned: [u8], expected: [u8], area: Area) -> Bool {
+  proved require scanned.size == shape.sample_count(),
+    expected.size == shape.sample_count(),
+    area.is_in(shape)
+
   var alone = 0, direct = 0, patched = 0
   for y in area.top..area.bottom {
     (row, above) = (area.row(shape, scanned, y), area.row(shape, scanned, max(y - 1, 0)))
@@ -166,17 +284,28 @@ simd fn does_repeat_help(shape: Shape, scanned: [u8], expected: [u8], area: Area
 
 // Returns a color that meets the limit all over the area, as like the last one as it can be.
 fn flat_color(shape: Shape, scanned: [u8], area: Area, last_color: Color, limit: Limit) -> Color? {
+  proved require scanned.size == shape.sample_count(), area.is_in(shape)
+  claim if result is some(color) {
+    every channel in 0..4 {
+      if channel < shape.channels {
+        lies_between(shape, scanned, area, channel, color[channel] - limit, color[channel] + limit)
+      } else {
+        color[channel] == last_color[channel]
+      }
+    }
+  }
+
   var color = last_color
   for channel in 0..shape.channels {
-    var darkest = 255, lightest = 0
-    for y in area.top..area.bottom {
-      for x in area.left..area.right {
-        value = Int(scanned[(y * shape.width + x) * shape.channels + channel])
-        (darkest, lightest) = (min(darkest, value), max(lightest, value))
+    invariant every k in 0..4 {
+      if k < channel {
+        lies_between(shape, scanned, area, k, color[k] - limit, color[k] + limit)
+      } else {
+        color[k] == last_color[k]
       }
-
-      if lightest - darkest > 2 * limit { return none }
     }
+
+    (darkest, lightest) = try narrow_range(shape, scanned, area, channel, 2 * limit)
 
     // Where there's a choice, the middle looks best, but the last color costs least.
     middle = (darkest + lightest) / 2
@@ -189,59 +318,49 @@ fn flat_color(shape: Shape, scanned: [u8], area: Area, last_color: Color, limit:
   color
 }
 
-// Codes each block's kind by the kinds to its left and above it, and a color by the last color.
-type Headers {
-  channels: Int,
-  last: Block,
-  column: Int,
-  above: List<Kind>,
-  kind_odds: List<Odds>,
-  color_odds: Odds,
-}
-
-fn Headers.new(shape: Shape) -> Headers {
-  Headers {
-    channels: shape.channels,
-    last: Block { kind: :direct, color: [255; 4] },
-    column: 0,
-    above: List.filled(shape.width.ceil_div(block_side), Kind.direct),
-    kind_odds: List.filled(Kind.all.size * Kind.all.size, Odds.new()),
-    color_odds: Odds.new(),
+// The darkest and the lightest of a channel's samples in an area, unless they're further apart than
+// `most`.
+inline fn narrow_range(
+  shape: Shape,
+  scanned: [u8],
+  area: Area,
+  channel: Int,
+  most: Int,
+) -> (Int, Int)? {
+  proved require scanned.size == shape.sample_count(),
+    area.is_in(shape),
+    0 <= channel < shape.channels
+  claim if result is some((darkest, lightest)) {
+    0 <= darkest <= lightest <= 255
+      and lightest - darkest <= most
+      and lies_between(shape, scanned, area, channel, darkest, lightest)
   }
-}
 
-fn Headers.context(self) -> Int { Int(@last.kind) * Kind.all.size + Int(@above[@column]) }
-
-fn Headers.advance(edit self, block: Block) {
-  @above[@column] = block.kind
-  @column = (@column + 1) % @above.size
-  @last = block
-}
-
-fn Headers.put(edit self, edit encoder: Encoder, block: Block) {
-  context = @context()
-  encoder.put(edit @kind_odds[context], Int(block.kind))
-  if block.kind is :flat {
-    for channel in 0..@channels {
-      encoder.put(edit @color_odds, Int(block.color[channel]) - Int(@last.color[channel]))
+  var darkest = 255, lightest = 0
+  for y in area.top..area.bottom {
+    invariant y == area.top or (darkest <= lightest and lightest - darkest <= most)
+    invariant every above in area.top..y {
+      every x in area.left..area.right {
+        darkest <= sample_at(row_of(shape, scanned, above), shape.channels, x, channel) <= lightest
+      }
     }
-  }
 
-  @advance(block)
-}
+    row = row_of(shape, scanned, y)
+    spec earlier = (darkest, lightest)
+    for x in area.left..area.right {
+      invariant 0 <= darkest <= earlier.0
+        and earlier.1 <= lightest <= 255
+        and (x == area.left or darkest <= lightest)
+      invariant every left in area.left..x {
+        darkest <= sample_at(row, shape.channels, left, channel) <= lightest
+      }
 
-fn Headers.get(edit self, edit decoder: Decoder) -> Block {
-  context = @context()
-  kind = Kind.all.get(decoder.get(edit @kind_odds[context])) else fail Damage.malformed
-  var color = @last.color
-  if kind is :flat {
-    for channel in 0..@channels {
-      value = Int(color[channel]) + decoder.get(edit @color_odds)
-      color[channel] = u8.of(value) else fail Damage.malformed
+      value = Int(row[x * shape.channels + channel])
+      (darkest, lightest) = (min(darkest, value), max(lightest, value))
     }
+
+    if lightest - darkest > most { return none }
   }
 
-  block = Block { kind, color }
-  @advance(block)
-  block
+  (darkest, lightest)
 }

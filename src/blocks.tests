@@ -5,8 +5,8 @@ type SmallSide = Int where 1 <= it <= 36
 
 // Returns the largest error after a round trip.
 fn largest_error(shape: Shape, scanned: [u8], expected: [u8]?, limit: Limit) -> Int {
-  var restored = List.filled(scanned.size, u8(0)), largest = 0
-  decode(shape, encode(shape, scanned, expected, limit), expected, limit, edit restored)
+  restored = decode(shape, encode(shape, scanned, expected, limit), expected, limit)
+  var largest = 0
   for at, sample in scanned {
     largest = max(largest, (Int(sample) - Int(restored[at])).abs())
   }
@@ -70,19 +70,19 @@ test "only the block with a flaw is patched" {
 
 test "a band that's restored differently than it was coded is refused" {
   shape = Shape { width: 2, height: 1, channels: 1 }
-  var restored = [u8(0); 2]
-  expect decode(shape, encode(shape, [1, 9], [1, 9], 0), [1, 8], 0, edit restored) fails :malformed
+  expect decode(shape, encode(shape, [1, 9], [1, 9], 0), [1, 8], 0) fails :malformed
 }
 
 test "a band that needs a repeat is refused without one" {
   shape = Shape { width: 2, height: 1, channels: 1 }
-  var restored = [u8(0); 2]
-  expect decode(shape, encode(shape, [1, 9], [1, 9], 0), none, 0, edit restored) fails :malformed
+  expect decode(shape, encode(shape, [1, 9], [1, 9], 0), none, 0) fails :malformed
 }
 
 test "any input is decoded or refused" (coded: List<u8>, limit: Limit) {
   shape = Shape { width: 18, height: 3, channels: 2 }
-  var restored = List.filled(shape.sample_count(), u8(0))
-  expected = copy restored
-  decode(shape, coded, expected, limit, edit restored) catch damage { expect damage == :malformed }
+  expected = List.filled(shape.sample_count(), u8(0))
+  _ = decode(shape, coded, expected, limit) catch damage {
+    expect damage == :malformed
+    return
+  }
 }

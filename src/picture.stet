@@ -24,6 +24,11 @@ pub fn Picture.rows(self, top: Int, bottom: Int) -> [u8] {
   @samples[top * @shape.row_size()..bottom * @shape.row_size()]
 }
 
+// One channel of the pixel at `x` in a row.
+pub spec fn sample_at(row: [u8], channels: Int, x: Int, channel: Int) -> Int {
+  row.get(x * channels + channel) else 0
+}
+
 // A rectangle, which stops just short of `right` and `bottom`.
 pub data Area { left: Int, top: Int, right: Int, bottom: Int }
 

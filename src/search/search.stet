@@ -1,8 +1,9 @@
 // Chooses the repeat that's likely to give the smallest file, and how finely to store it.
 import parallel
-import ../blocks { block_side }
+import ../blocks
 import ../coded_repeat { CodedRepeat }
 import ../grid { Spacing }
+import ../headers { block_side }
 import ../limit { Limit }
 import ../picture { Picture, Shape }
 import ../repeat { Loom }
