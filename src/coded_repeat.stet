@@ -32,6 +32,10 @@ pub fn CodedRepeat.of(repeat: Repeat, tile_limit: Limit) -> CodedRepeat {
 
 // `shape` is the swatch's.
 pub fn CodedRepeat.decode(self, shape: Shape) -> Repeat {
+  claim never panics
+  claim terminates
+  claim if succeeds { result.can_draw(shape) }
+
   shading = @shading.decode(shape, shape.channels)
   if not shading.values.all(value => 0 <= value <= max_shading) { fail Damage.malformed }
   tile_shape = Shape { width: @tile_width, height: @tile_height, channels: shape.channels }

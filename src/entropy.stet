@@ -299,6 +299,7 @@ pub fn Decoder.new(input: [u8]) -> Decoder {
 pub inline fn Decoder.get(edit self, edit odds: Odds) -> Int {
   claim never panics
   claim terminates
+  claim if succeeds { result.abs() <= 1 << 29 }
 
   class = @get_class(odds)
   odds.learn(class)

@@ -1,7 +1,7 @@
 // A coarse grid of numbers over a picture, which is interpolated between its nodes.
 import ./damage { Damage }
 import ./entropy { Decoder, Encoder, Odds }
-import ./picture { Shape }
+import ./picture { Channels, Shape }
 
 // The distance between nodes, in pixels.
 pub const least_spacing = 32
@@ -16,6 +16,13 @@ pub data Grid { spacing: Spacing, columns: Size, layers: Size, values: List<Valu
 
 pub fn nodes_along(side: Int, spacing: Int) -> Int { (side - 1) / spacing + 2 }
 
+// Whether it has just the nodes that a picture of this shape needs.
+pub fn Grid.covers(self, shape: Shape, layers: Channels) -> Bool {
+  @layers == layers
+    and @columns == nodes_along(shape.width, @spacing)
+    and @values.size == @columns * nodes_along(shape.height, @spacing) * layers
+}
+
 pub fn Grid.filled(shape: Shape, spacing: Spacing, layers: Size, value: Value) -> Grid {
   columns = nodes_along(shape.width, spacing)
   count = columns * nodes_along(shape.height, spacing) * layers
@@ -25,14 +32,69 @@ pub fn Grid.filled(shape: Shape, spacing: Spacing, layers: Size, value: Value) -
 // Returns a layer's value at a pixel, and how much it grows with each pixel to the right until the
 // next node. Both are multiplied by 2 to the power of `fraction_bits`.
 pub inline fn Grid.ramp(self, layer: Int, x: Int, y: Int, fraction_bits: Int) -> (Int, Int) {
+  proved require @surrounds(layer, x, y), 0 <= fraction_bits <= 12
+  claim never panics
+  claim result.0.abs() <= 1 << 40 and result.1.abs() <= 1 << 40
+  claim if @values.all(value => value.abs() <= 1 << 16) {
+    result.0.abs() <= 1 << 30 and result.1.abs() <= 1 << 30
+  }
+
   shift = @spacing.trailing_zeros()
   (across, down) = (x & (@spacing - 1), y & (@spacing - 1))
   above = ((y >> shift) * @columns + (x >> shift)) * @layers + layer
   below = above + @columns * @layers
+  proof spacing_as_bits(@spacing, x, y)
+  prove below + @layers == ((y / @spacing + 1) * @columns + x / @spacing + 1) * @layers + layer
+  spec most = if @values.all(value => value.abs() <= 1 << 16) { 1 << 16 } else { 1 << 25 }
+  proof blend_is_bounded(@values[above], @values[below], down, @spacing, most)
+  proof blend_is_bounded(@values[above + @layers], @values[below + @layers], down, @spacing, most)
   left = @values[above] * (@spacing - down) + @values[below] * down
   right = @values[above + @layers] * (@spacing - down) + @values[below + @layers] * down
+  proof blend_is_bounded(left, right, across, @spacing, most * @spacing)
   value = left * (@spacing - across) + right * across
+  proof scaling_is_bounded(value, @spacing, fraction_bits, most)
+  proof scaling_is_bounded(right - left, @spacing, fraction_bits, most)
   ((value << fraction_bits) >> (2 * shift), ((right - left) << fraction_bits) >> (2 * shift))
+}
+
+// Whether it has a value at each of the four nodes around a pixel.
+pub spec fn Grid.surrounds(self, layer: Int, x: Int, y: Int) -> Bool {
+  0 <= layer < @layers
+    and x >= 0
+    and y >= 0
+    and ((y / @spacing + 1) * @columns + x / @spacing + 1) * @layers + layer < @values.size
+}
+
+pub proof fn surrounds_each_pixel(grid: Grid, shape: Shape, layers: Channels, x: Int, y: Int) {
+  require grid.covers(shape, layers), 0 <= x < shape.width, 0 <= y < shape.height
+  claim every layer in 0..layers { grid.surrounds(layer, x, y) }
+
+  rows = nodes_along(shape.height, grid.spacing)
+  prove x / grid.spacing + 2 <= grid.columns and y / grid.spacing + 2 <= rows
+  mul_monotonic(y / grid.spacing + 2, rows, grid.columns)
+  cases layers
+}
+
+proof fn spacing_as_bits(spacing: Spacing, x: Int, y: Int) {
+  require x >= 0, y >= 0
+  claim x >> spacing.trailing_zeros() == x / spacing
+    and y >> spacing.trailing_zeros() == y / spacing
+  claim spacing == 1 << spacing.trailing_zeros() and 5 <= spacing.trailing_zeros() <= 12
+}
+
+proof fn blend_is_bounded(one: Int, other: Int, share: Int, whole: Int, most: Int) {
+  require one.abs() <= most, other.abs() <= most, 0 <= share <= whole
+  claim (one * (whole - share)).abs() <= most * whole and (other * share).abs() <= most * whole
+  claim (one * (whole - share) + other * share).abs() <= most * whole
+}
+
+proof fn scaling_is_bounded(value: Int, spacing: Spacing, bits: Int, most: Int) {
+  require 0 <= bits <= 12, 0 <= most <= 1 << 25, value.abs() <= most * spacing * spacing
+  claim (value << bits).abs() <= 1 << 61
+  claim ((value << bits) >> (2 * spacing.trailing_zeros())).abs() <= most << 12
+
+  spacing_as_bits(spacing, 0, 0)
+  cases spacing.trailing_zeros(), bits
 }
 
 pub data CodedGrid { spacing: Spacing, coded: List<u8> }
@@ -46,7 +108,11 @@ pub fn Grid.encode(self) -> CodedGrid {
   CodedGrid { spacing: @spacing, coded: encoder.finish() }
 }
 
-pub fn CodedGrid.decode(self, shape: Shape, layers: Size) -> Grid {
+pub fn CodedGrid.decode(self, shape: Shape, layers: Channels) -> Grid {
+  claim never panics
+  claim terminates
+  claim if succeeds { result.covers(shape, layers) }
+
   // The values grow as they're read, so that a false size can't claim memory by itself.
   var grid = Grid {
     spacing: @spacing,
@@ -57,6 +123,8 @@ pub fn CodedGrid.decode(self, shape: Shape, layers: Size) -> Grid {
 
   var decoder = Decoder.new(@coded), odds = List.filled(layers, Odds.new())
   for at in 0..grid.columns * nodes_along(shape.height, @spacing) * layers {
+    invariant grid.values.size == at
+
     value = grid.prediction(at) + decoder.get(edit odds[at % layers])
     grid.values.push(Value.of(value) else fail Damage.malformed)
   }

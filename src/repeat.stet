@@ -1,7 +1,7 @@
 // The cloth as the repeat describes it: one tile, laid out along two directions, gently warped and
 // shaded. Drawing it uses only integers, so that every machine draws the same pixels.
-import ./grid { Grid, least_spacing }
-import ./picture { Picture, Shape }
+import ./grid { Grid, least_spacing, surrounds_each_pixel }
+import ./picture { Picture, Shape, Side, max_side }
 import ./vector { Vector, inverse }
 
 // Places in the tile are counted in 65,536ths of its pixels.
@@ -31,11 +31,26 @@ pub fn Layout.directions(self, tile_width: Int, tile_height: Int) -> (Vector, Ve
 // has one for each channel.
 pub data Repeat { tile: Picture, layout: Layout, warp: Grid, shading: Grid }
 
+// Whether it has all that it takes to draw a picture of this shape.
+pub fn Repeat.can_draw(self, shape: Shape) -> Bool {
+  @tile.shape.channels == shape.channels
+    and @warp.covers(shape, 2)
+    and @shading.covers(shape, shape.channels)
+    and @shading.values.all(value => 0 <= value <= max_shading)
+}
+
 // A repeat that's ready to draw. `pixels` is the tile with four bytes a pixel, and with its first
 // column and row again at the far edges, so that interpolation never has to wrap.
-pub type Loom { repeat: read Repeat, shape: Shape, pixels: List<u8> }
+pub type Loom { repeat: read Repeat, pub readonly shape: Shape, pixels: List<u8> }
+  claim @repeat.can_draw(@shape)
+  claim @pixels.size == 4 * (@repeat.tile.shape.width + 1) * (@repeat.tile.shape.height + 1)
 
 pub fn Loom.new(repeat: Repeat, shape: Shape) -> Loom {
+  require repeat.can_draw(shape)
+  claim never panics
+  claim terminates
+  claim result.shape == shape
+
   Shape { width, height, channels } = repeat.tile.shape
   var pixels = List.filled(4 * (width + 1) * (height + 1), u8(0))
   for y in 0..=height {
@@ -50,6 +65,11 @@ pub fn Loom.new(repeat: Repeat, shape: Shape) -> Loom {
 
 // Returns the samples of the rows from `top` up to `bottom`.
 pub fn Loom.rows(self, top: Int, bottom: Int) -> List<u8> {
+  require 0 <= top <= bottom <= @shape.height
+  claim never panics
+  claim terminates
+  claim result.size == (bottom - top) * @shape.row_size()
+
   // Every pixel is stored as four bytes, so the last one needs room to spill into.
   size = (bottom - top) * @shape.row_size()
   var samples = List.filled(size + 3, u8(0))
@@ -65,9 +85,10 @@ pub fn Loom.rows(self, top: Int, bottom: Int) -> List<u8> {
 }
 
 // A place along one of the tile's axes, which moves by the same step for each pixel of a run.
-pub type Walk { pub readonly place: Int, step: Int, period: Int }
+pub type Walk { pub readonly place: Int, step: Int, pub readonly period: Int }
+  claim 0 <= @place < @period and 0 <= @step < @period and @period <= max_side << place_bits
 
-pub inline fn Walk.new(place: Int, step: Int, side: Int) -> Walk {
+pub inline fn Walk.new(place: Int, step: Int, side: Side) -> Walk {
   period = side << place_bits
   Walk { place: place.floor_mod(period), step: step.floor_mod(period), period }
 }
@@ -81,8 +102,15 @@ pub inline fn Walk.advance(edit self) {
 
 // Draws pixels that are all between the same grid nodes.
 simd fn Loom.draw_run(self, left: Int, y: Int, count: Int, edit out: [u8]) {
+  proved require 0 <= left < @shape.width, 0 <= y < @shape.height, count >= 0
+  proved require count * @shape.channels + 3 <= out.size
+  claim never panics
+  claim terminates
+
   Layout { right, down } = @repeat.layout
   tile = @repeat.tile.shape
+  proof surrounds_each_pixel(@repeat.warp, @shape, 2, left, y)
+  proof surrounds_each_pixel(@repeat.shading, @shape, @shape.channels, left, y)
   (s_warp, s_slope) = @repeat.warp.ramp(0, left, y, place_bits - warp_bits)
   (t_warp, t_slope) = @repeat.warp.ramp(1, left, y, place_bits - warp_bits)
   var s =
@@ -98,6 +126,9 @@ simd fn Loom.draw_run(self, left: Int, y: Int, count: Int, edit out: [u8]) {
 
   stride = 4 * (tile.width + 1)
   for x in 0..count {
+    invariant s.period == tile.width << place_bits and t.period == tile.height << place_bits
+
+    proof mul_monotonic((t.place >> place_bits) + 1, tile.height, stride)
     at = (t.place >> place_bits) * stride + 4 * (s.place >> place_bits)
     (above, below) = (@pixels[at..at + 8], @pixels[at + stride..at + stride + 8])
     (across, downward) = (i32((s.place >> 8) & 255), i32((t.place >> 8) & 255))

@@ -56,11 +56,19 @@ fn file_with(scan: Scan, coded: CodedRepeat?, limit: Limit) -> List<u8> {
 }
 
 pub fn restore(file: [u8]) -> Scan {
+  // No file can crash it or hang it, however it was forged.
+  claim never panics
+  claim terminates
+
   contents = unpack(file)
   Scan { picture: picture_of(contents), details: contents.details }
 }
 
 pub fn picture_of(contents: Contents) -> Picture {
+  claim never panics
+  claim terminates
+  claim if succeeds { result.shape == contents.shape }
+
   repeat = contents.repeat?.decode(contents.shape)
   loom = if repeat is some(decoded) { some(Loom.new(decoded, contents.shape)) } else { none }
   bands.decode(contents.shape, contents.bands, loom, contents.limit)

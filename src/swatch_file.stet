@@ -25,6 +25,7 @@ pub fn pack(contents: Contents) -> List<u8> {
 
 pub fn unpack(file: [u8]) -> Contents fails Damage {
   claim never panics
+  claim terminates
 
   rest = file.strip_prefix(signature) else fail Damage.not_a_swatch
   if rest.size < 4 { fail Damage.bad_checksum }
