@@ -3,51 +3,137 @@
 import parallel
 import ./blocks
 import ./damage { Damage }
-import ./limit { Limit }
+import ./limit { Limit, meets_limit }
 import ./picture { Picture, Shape }
 import ./repeat { Loom }
 
 // Each band learns its odds afresh, which costs little over this many rows.
 const band_rows = 256
 
+fn band_count(shape: Shape) -> Int { shape.height.ceil_div(band_rows) }
+
 fn band_shape(shape: Shape, top: Int) -> Shape {
   Shape { ..shape, height: min(band_rows, shape.height - top) }
 }
 
+// Whether the loom, if there is one, draws pictures of this shape.
+fn draws(loom: Loom?, shape: Shape) -> Bool {
+  if loom is some(drawing) { drawing.shape == shape } else { true }
+}
+
 pub fn encode(picture: Picture, loom: Loom?, limit: Limit) -> List<List<u8>> {
-  parallel.filled_by(picture.shape.height.ceil_div(band_rows), band => {
-    top = band * band_rows
-    shape = band_shape(picture.shape, top)
-    expected = loom?.rows(top, top + shape.height)
-    blocks.encode(shape, picture.rows(top, top + shape.height), expected, limit)
-  })
+  require draws(loom, picture.shape)
+  claim decode(picture.shape, result, loom, limit) returns restored
+    and meets_limit(restored.samples, picture.samples, limit)
+
+  bands =
+    parallel.filled_by(band_count(picture.shape), band => encode_band(picture, band, loom, limit))
+  proof bands_restore(picture, bands, loom, limit)
+  bands
+}
+
+fn encode_band(picture: Picture, band: Int, loom: Loom?, limit: Limit) -> List<u8> {
+  require 0 <= band < band_count(picture.shape), draws(loom, picture.shape)
+  claim decode_band(picture.shape, band, result, loom, limit) returns _
+  claim decode_band(picture.shape, band, result, loom, limit) is some(restored)
+    and meets_limit(restored, band_of(picture.shape, picture.samples, band), limit)
+
+  top = band * band_rows
+  shape = band_shape(picture.shape, top)
+  expected = loom?.rows(top, top + shape.height)
+  blocks.encode(shape, picture.rows(top, top + shape.height), expected, limit)
 }
 
 pub fn decode(shape: Shape, bands: [List<u8>], loom: Loom?, limit: Limit) -> Picture {
-  require if loom is some(drawing) { drawing.shape == shape } else { true }
+  require draws(loom, shape)
   claim never panics
   claim terminates
-  claim if succeeds { result.shape == shape }
+  claim succeeds
+    == (bands.size == band_count(shape)
+      and every band, coded in bands { decode_band(shape, band, coded, loom, limit) is not none })
+  claim if succeeds {
+    result.shape == shape and every band, coded in bands {
+      decode_band(shape, band, coded, loom, limit) == band_of(shape, result.samples, band)
+    }
+  }
 
-  if bands.size != shape.height.ceil_div(band_rows) { fail Damage.malformed }
-  var samples = List.filled(shape.sample_count(), u8(0))
-  samples.parallel_chunks(band_rows * shape.row_size(), (start, edit rows) => {
-    top = start / shape.row_size()
-    band = band_shape(shape, top)
-    expected = loom?.rows(top, top + band.height)
-    prove rows.size == band.sample_count() by { band_of_chunk(shape, start, rows.size) }
-    rows.copy_from(blocks.decode(band, bands[top / band_rows], expected, limit))
+  if bands.size != band_count(shape) { fail Damage.malformed }
+  var samples = List.filled(shape.sample_count(), u8(0)), is_whole = List.filled(bands.size, false)
+  band_size = band_rows * shape.row_size()
+  parallel.each_index(bands.size, band => {
+    invariant every done in 0..band {
+      if decode_band(shape, done, bands[done], loom, limit) is some(rows) {
+        is_whole[done] and rows == band_of(shape, samples, done)
+      } else {
+        not is_whole[done]
+      }
+    }
+
+    restored = decode_band(shape, band, bands[band], loom, limit)
+    is_whole[band] = restored is not none
+    if restored is some(rows) { samples.chunk_up_to(band, band_size).copy_from(rows) }
   })
 
+  if is_whole.has(false) { fail Damage.malformed }
   Picture { shape, samples }
 }
 
-proof fn band_of_chunk(shape: Shape, start: Int, size: Int) {
-  require 0 <= start < shape.sample_count(), start % (band_rows * shape.row_size()) == 0
-  require size == min(band_rows * shape.row_size(), shape.sample_count() - start)
-  claim size == min(band_rows, shape.height - start / shape.row_size()) * shape.row_size()
+// Returns none if the band is malformed.
+fn decode_band(shape: Shape, band: Int, coded: [u8], loom: Loom?, limit: Limit) -> List<u8>? {
+  require 0 <= band < band_count(shape), draws(loom, shape)
+  claim never panics
+  claim terminates
+  claim if result is some(rows) { rows.size == band_end(shape, band) - band_start(shape, band) }
 
-  band = start / (band_rows * shape.row_size())
-  prove start == band * band_rows * shape.row_size()
-  prove start / shape.row_size() == band * band_rows
+  top = band * band_rows
+  part = band_shape(shape, top)
+  blocks.try_decode(part, coded, loom?.rows(top, top + part.height), limit)
+}
+
+spec fn band_start(shape: Shape, band: Int) -> Int { band * (band_rows * shape.row_size()) }
+
+spec fn band_end(shape: Shape, band: Int) -> Int {
+  min(band_start(shape, band + 1), shape.sample_count())
+}
+
+spec fn band_of(shape: Shape, samples: [u8], band: Int) -> [u8] {
+  require 0 <= band < band_count(shape), samples.size == shape.sample_count()
+
+  samples[band_start(shape, band)..band_end(shape, band)]
+}
+
+proof fn bands_add_up(picture: Picture, limit: Limit) {
+  claim every restored: List<u8> {
+    if restored.size == picture.samples.size and every band in 0..band_count(picture.shape) {
+      meets_limit(
+        band_of(picture.shape, restored, band),
+        band_of(picture.shape, picture.samples, band),
+        limit,
+      )
+    } {
+      meets_limit(restored, picture.samples, limit)
+    }
+  } by {
+    prove every at in 0..picture.samples.size {
+      band = at / (band_rows * picture.shape.row_size())
+      0 <= band < band_count(picture.shape)
+        and band_start(picture.shape, band) <= at < band_end(picture.shape, band)
+    }
+  }
+}
+
+proof fn bands_restore(picture: Picture, bands: [List<u8>], loom: Loom?, limit: Limit) {
+  require draws(loom, picture.shape), bands.size == band_count(picture.shape)
+  require every band, coded in bands {
+    decode_band(picture.shape, band, coded, loom, limit) returns _
+      and decode_band(picture.shape, band, coded, loom, limit) is some(restored)
+      and meets_limit(restored, band_of(picture.shape, picture.samples, band), limit)
+  }
+
+  claim decode(picture.shape, bands, loom, limit) succeeds
+  claim if decode(picture.shape, bands, loom, limit) returns restored {
+    meets_limit(restored.samples, picture.samples, limit)
+  }
+
+  bands_add_up(picture, limit)
 }
