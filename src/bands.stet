@@ -34,9 +34,10 @@ pub fn encode(picture: Picture, loom: Loom?, limit: Limit) -> List<List<u8>> {
 
 fn encode_band(picture: Picture, band: Int, loom: Loom?, limit: Limit) -> List<u8> {
   require 0 <= band < band_count(picture.shape), draws(loom, picture.shape)
-  claim decode_band(picture.shape, band, result, loom, limit) returns _
-  claim decode_band(picture.shape, band, result, loom, limit) is some(restored)
-    and meets_limit(restored, band_of(picture.shape, picture.samples, band), limit)
+  claim if decode_band(picture.shape, band, result, loom, limit) returns decoded {
+    decoded is some(restored)
+      and meets_limit(restored, band_of(picture.shape, picture.samples, band), limit)
+  }
 
   top = band * band_rows
   shape = band_shape(picture.shape, top)
@@ -48,6 +49,10 @@ pub fn decode(shape: Shape, bands: [List<u8>], loom: Loom?, limit: Limit) -> Pic
   require draws(loom, shape)
   claim never panics
   claim terminates
+  claim if bands.size == band_count(shape) {
+    every band, coded in bands { decode_band(shape, band, coded, loom, limit) returns _ }
+  }
+
   claim succeeds
     == (bands.size == band_count(shape)
       and every band, coded in bands { decode_band(shape, band, coded, loom, limit) is not none })
@@ -61,6 +66,7 @@ pub fn decode(shape: Shape, bands: [List<u8>], loom: Loom?, limit: Limit) -> Pic
   var samples = List.filled(shape.sample_count(), u8(0)), is_whole = List.filled(bands.size, false)
   band_size = band_rows * shape.row_size()
   parallel.each_index(bands.size, band => {
+    invariant every done in 0..band { decode_band(shape, done, bands[done], loom, limit) returns _ }
     invariant every done in 0..band {
       if decode_band(shape, done, bands[done], loom, limit) is some(rows) {
         is_whole[done] and rows == band_of(shape, samples, done)
@@ -87,7 +93,7 @@ fn decode_band(shape: Shape, band: Int, coded: [u8], loom: Loom?, limit: Limit) 
 
   top = band * band_rows
   part = band_shape(shape, top)
-  blocks.try_decode(part, coded, loom?.rows(top, top + part.height), limit)
+  blocks.decode(part, coded, loom?.rows(top, top + part.height), limit) catch _ { return none }
 }
 
 spec fn band_start(shape: Shape, band: Int) -> Int { band * (band_rows * shape.row_size()) }
@@ -125,9 +131,10 @@ proof fn bands_add_up(picture: Picture, limit: Limit) {
 proof fn bands_restore(picture: Picture, bands: [List<u8>], loom: Loom?, limit: Limit) {
   require draws(loom, picture.shape), bands.size == band_count(picture.shape)
   require every band, coded in bands {
-    decode_band(picture.shape, band, coded, loom, limit) returns _
-      and decode_band(picture.shape, band, coded, loom, limit) is some(restored)
-      and meets_limit(restored, band_of(picture.shape, picture.samples, band), limit)
+    if decode_band(picture.shape, band, coded, loom, limit) returns decoded {
+      decoded is some(restored)
+        and meets_limit(restored, band_of(picture.shape, picture.samples, band), limit)
+    }
   }
 
   claim decode(picture.shape, bands, loom, limit) succeeds

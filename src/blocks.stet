@@ -35,8 +35,7 @@ pub simd fn encode(shape: Shape, scanned: [u8], expected: [u8]?, limit: Limit) -
   require scanned.size == shape.sample_count(), fits(shape, expected)
 
   // The decoder accepts every band that this codes, and restores it to within the limit.
-  claim try_decode(shape, result, expected, limit) returns _
-  claim try_decode(shape, result, expected, limit) is some(restored)
+  claim decode(shape, result, expected, limit) returns restored
     and meets_limit(restored, scanned, limit)
 
   var encoder = Encoder.new(), headers = Headers.new(shape), coder = RowCoder.new(shape, limit)
@@ -74,15 +73,8 @@ pub simd fn encode(shape: Shape, scanned: [u8], expected: [u8]?, limit: Limit) -
   coded
 }
 
-// Returns none if the band is malformed.
-pub fn try_decode(shape: Shape, coded: [u8], expected: [u8]?, limit: Limit) -> List<u8>? {
-  require fits(shape, expected)
-
-  decode(shape, coded, expected, limit) catch _ { return none }
-}
-
 // The samples grow as they're read, so that a false size can't claim memory by itself.
-simd fn decode(shape: Shape, coded: [u8], expected: [u8]?, limit: Limit) -> List<u8> {
+pub simd fn decode(shape: Shape, coded: [u8], expected: [u8]?, limit: Limit) -> List<u8> {
   require fits(shape, expected)
   claim never panics
   claim terminates

@@ -19,6 +19,11 @@ pub data CodedRepeat {
 }
 
 pub fn CodedRepeat.of(repeat: Repeat, tile_limit: Limit) -> CodedRepeat {
+  // So `as_restored` doesn't panic.
+  claim every shape: Shape {
+    if repeat.can_draw(shape) { result.decode(shape) succeeds }
+  }
+
   CodedRepeat {
     tile_width: repeat.tile.shape.width,
     tile_height: repeat.tile.shape.height,

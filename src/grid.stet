@@ -1,7 +1,7 @@
 // A coarse grid of numbers over a picture, which is interpolated between its nodes.
 import ./damage { Damage }
 import ./entropy { Decoder, Encoder, Odds }
-import ./picture { Channels, Shape }
+import ./picture { Channels, Shape, Side }
 
 // The distance between nodes, in pixels.
 pub const least_spacing = 32
@@ -12,7 +12,7 @@ pub type Value = Int where -(1 << 25) <= it <= 1 << 25
 
 // The first node is on the top left pixel, and the last is beyond the bottom right one. A node has
 // a value for each layer, and the nodes go row by row.
-pub data Grid { spacing: Spacing, columns: Size, layers: Size, values: List<Value> }
+pub data Grid { spacing: Spacing, columns: Side, layers: Channels, values: List<Value> }
 
 pub fn nodes_along(side: Int, spacing: Int) -> Int { (side - 1) / spacing + 2 }
 
@@ -23,7 +23,7 @@ pub fn Grid.covers(self, shape: Shape, layers: Channels) -> Bool {
     and @values.size == @columns * nodes_along(shape.height, @spacing) * layers
 }
 
-pub fn Grid.filled(shape: Shape, spacing: Spacing, layers: Size, value: Value) -> Grid {
+pub fn Grid.filled(shape: Shape, spacing: Spacing, layers: Channels, value: Value) -> Grid {
   columns = nodes_along(shape.width, spacing)
   count = columns * nodes_along(shape.height, spacing) * layers
   Grid { spacing, columns, layers, values: List.filled(count, value) }
@@ -100,12 +100,13 @@ proof fn scaling_is_bounded(value: Int, spacing: Spacing, bits: Int, most: Int) 
 pub data CodedGrid { spacing: Spacing, coded: List<u8> }
 
 pub fn Grid.encode(self) -> CodedGrid {
-  var encoder = Encoder.new(), odds = List.filled(@layers, Odds.new())
-  for at, value in @values {
-    encoder.put(edit odds[at % @layers], value - @prediction(at))
+  claim every shape: Shape {
+    every layers: Channels {
+      if @covers(shape, layers) { result.decode(shape, layers) == self }
+    }
   }
 
-  CodedGrid { spacing: @spacing, coded: encoder.finish() }
+  CodedGrid { spacing: @spacing, coded: encode_values(@values, @columns, @layers) }
 }
 
 pub fn CodedGrid.decode(self, shape: Shape, layers: Channels) -> Grid {
@@ -113,33 +114,61 @@ pub fn CodedGrid.decode(self, shape: Shape, layers: Channels) -> Grid {
   claim terminates
   claim if succeeds { result.covers(shape, layers) }
 
-  // The values grow as they're read, so that a false size can't claim memory by itself.
-  var grid = Grid {
-    spacing: @spacing,
-    columns: nodes_along(shape.width, @spacing),
-    layers,
-    values: [],
+  columns = nodes_along(shape.width, @spacing)
+  count = columns * nodes_along(shape.height, @spacing) * layers
+  Grid { spacing: @spacing, columns, layers, values: decode_values(@coded, count, columns, layers) }
+}
+
+fn encode_values(values: [Value], columns: Side, layers: Channels) -> List<u8> {
+  claim decode_values(result, values.size, columns, layers) == values
+
+  var encoder = Encoder.new(), odds = [Odds.new(); 4]
+  for at, value in values {
+    invariant every coded: List<u8> {
+      if encoder.reader(coded) is some(now) {
+        decode_values.given(coded, values.size, columns, layers).after(at).decoder == now
+          and decode_values.given(coded, values.size, columns, layers).after(at).odds == odds
+          and decode_values.given(coded, values.size, columns, layers).after(at).values
+            == values[..at]
+      }
+    }
+
+    prove values[..at + 1] == values[..at] + [value]
+    encoder.put(edit odds[at % layers], value - prediction(values[..at], columns, layers))
   }
 
-  var decoder = Decoder.new(@coded), odds = List.filled(layers, Odds.new())
-  for at in 0..grid.columns * nodes_along(shape.height, @spacing) * layers {
-    invariant grid.values.size == at
+  encoder.finish()
+}
 
-    value = grid.prediction(at) + decoder.get(edit odds[at % layers])
-    grid.values.push(Value.of(value) else fail Damage.malformed)
+// The values grow as they're read, so that a false size can't claim memory by itself.
+fn decode_values(coded: [u8], count: Size, columns: Side, layers: Channels) -> List<Value> {
+  claim never panics
+  claim terminates
+  claim if succeeds { result.size == count }
+
+  var decoder = Decoder.new(coded), odds = [Odds.new(); 4], values = List<Value>()
+  for at in 0..count {
+    invariant values.size == at
+
+    value = prediction(values, columns, layers) + decoder.get(edit odds[at % layers])
+    values.push(Value.of(value) else fail Damage.malformed)
   }
 
   decoder.finish()
-  grid
+  values
 }
 
-// Continues the plane through the nodes to the left and above.
-fn Grid.prediction(self, at: Int) -> Int {
-  (left, above) = (at - @layers, at - @columns * @layers)
-  match (at / @layers % @columns > 0, above >= 0) {
-    (true, true) => @values[left] + @values[above] - @values[above - @layers]
-    (true, false) => @values[left]
-    (false, true) => @values[above]
+// Predicts the next value, by continuing the plane through the nodes to its left and above it.
+fn prediction(values: [Value], columns: Side, layers: Channels) -> Int {
+  claim never panics
+  claim result.abs() <= 3 << 25
+
+  at = values.size
+  (left, above) = (at - layers, at - columns * layers)
+  match (at / layers % columns > 0, above >= 0) {
+    (true, true) => values[left] + values[above] - values[above - layers]
+    (true, false) => values[left]
+    (false, true) => values[above]
     (false, false) => 0
   }
 }

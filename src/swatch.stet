@@ -8,14 +8,15 @@ import ./search/search { best_repeat }
 import ./swatch_file { Contents, pack, unpack }
 
 pub fn encode(scan: Scan, limit: Limit) -> List<u8> {
-  // The search for a small file can't spoil the result, since every file is restored and compared
-  // with the scan before it's returned.
+  // The search for a small file can't spoil the result, whatever repeat it finds.
   claim restores(result, scan, limit)
 
   // The file is the directly coded one, unless it's smaller than that.
   claim result == file_with(scan, none, limit) or result.size < file_with(scan, none, limit).size
 
   file = smaller_file(scan, best_repeat(scan.picture, limit), limit)
+
+  // This is proved to pass. It stays, since a fault in the machine would reach a customer unseen.
   if not restores(file, scan, limit) { panic("the coded swatch doesn't match the scan") }
   file
 }
@@ -40,6 +41,9 @@ fn is_faithful(restored: Scan, scan: Scan, limit: Limit) -> Bool {
 
 // Codes the scan in full both ways, and uses the repeat only if that saves bytes.
 fn smaller_file(scan: Scan, repeat: CodedRepeat?, limit: Limit) -> List<u8> {
+  // So the check in `encode` never fails.
+  claim restores(result, scan, limit)
+
   direct = file_with(scan, none, limit)
   if repeat is none { return direct }
   patched = file_with(scan, repeat, limit)
@@ -48,6 +52,9 @@ fn smaller_file(scan: Scan, repeat: CodedRepeat?, limit: Limit) -> List<u8> {
 
 // Codes the scan against a repeat, or directly if there's none.
 fn file_with(scan: Scan, coded: CodedRepeat?, limit: Limit) -> List<u8> {
+  // Whatever the repeat is, the file restores to the scan. This doesn't rest on `encode`'s check.
+  claim restore(result) returns restored and is_faithful(restored, scan, limit)
+
   shape = scan.picture.shape
   repeat = coded?.as_restored(shape)
   loom = if repeat is some(decoded) { some(Loom.new(decoded, shape)) } else { none }

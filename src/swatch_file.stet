@@ -19,8 +19,12 @@ pub data Contents {
 pub Contents is Bytes { is_saved = true }
 
 pub fn pack(contents: Contents) -> List<u8> {
+  claim unpack(result) == contents
+
   body = bytes.encode(contents)
-  concat([signature, body, crc.crc32(0, body).le_bytes()])
+  file = concat([signature, body, crc.crc32(0, body).le_bytes()])
+  prove file[signature.size..file.size - 4] == body
+  file
 }
 
 pub fn unpack(file: [u8]) -> Contents fails Damage {
