@@ -23,6 +23,8 @@ fn draws(loom: Loom?, shape: Shape) -> Bool {
 
 pub fn encode(picture: Picture, loom: Loom?, limit: Limit) -> List<List<u8>> {
   require draws(loom, picture.shape)
+  claim never panics
+  claim terminates
   claim decode(picture.shape, result, loom, limit) returns restored
     and meets_limit(restored.samples, picture.samples, limit)
 

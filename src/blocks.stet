@@ -33,6 +33,8 @@ fn fits(shape: Shape, expected: [u8]?) -> Bool {
 
 pub simd fn encode(shape: Shape, scanned: [u8], expected: [u8]?, limit: Limit) -> List<u8> {
   require scanned.size == shape.sample_count(), fits(shape, expected)
+  claim never panics
+  claim terminates
 
   // The decoder accepts every band that this codes, and restores it to within the limit.
   claim decode(shape, result, expected, limit) returns restored
@@ -264,12 +266,19 @@ simd fn does_repeat_help(shape: Shape, scanned: [u8], expected: [u8], area: Area
   proved require scanned.size == shape.sample_count(),
     expected.size == shape.sample_count(),
     area.is_in(shape)
+  claim never panics
 
   var alone = 0, direct = 0, patched = 0
   for y in area.top..area.bottom {
+    invariant every total in [alone, direct, patched] { 0 <= total <= (y - area.top) << 32 }
+
     (row, above) = (area.row(shape, scanned, y), area.row(shape, scanned, max(y - 1, 0)))
     (model, model_above) = (area.row(shape, expected, y), area.row(shape, expected, max(y - 1, 0)))
     for at in shape.channels..row.size {
+      invariant every total in [alone, direct, patched] {
+        0 <= total <= ((y - area.top) << 32) + (at << 10)
+      }
+
       left = at - shape.channels
       bend = 2 * i32(row[at]) - i32(row[left]) - i32(above[at])
       model_bend = 2 * i32(model[at]) - i32(model[left]) - i32(model_above[at])

@@ -19,6 +19,8 @@ pub data CodedRepeat {
 }
 
 pub fn CodedRepeat.of(repeat: Repeat, tile_limit: Limit) -> CodedRepeat {
+  claim never panics
+
   // So `as_restored` doesn't panic.
   claim every shape: Shape {
     if repeat.can_draw(shape) { result.decode(shape) succeeds }

@@ -19,6 +19,7 @@ pub data Contents {
 pub Contents is Bytes { is_saved = true }
 
 pub fn pack(contents: Contents) -> List<u8> {
+  claim never panics
   claim unpack(result) == contents
 
   body = bytes.encode(contents)
