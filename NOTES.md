@@ -1,6 +1,9 @@
 # Notes
 
 ## Open questions
+- A well-formed file of a few kilobytes can stand for terabytes of plain cloth, so only a limit on size
+  can stop a forged one. Is 150 megapixels the right default? A larger file, even one that's already
+  made, restores as before, but needs `--max-megapixels`.
 - Cloth that lies more than 10 degrees askew keeps its lean in a length, with no message, since a
   pattern may be on the bias by design. Should it be straightened at any angle?
 - Two long flaws can't be told from an overcheck that shows only once, so that cloth is mirrored. Is
@@ -19,6 +22,8 @@
 ## Other rules
 - TIFF, and PNG with 16 bits a sample, are refused.
 - A picture or a length can be up to 1,048,576 pixels on a side. A scan has to fit in memory.
+- `--max-megapixels` counts the swatch's pixels and its stored tile's together. `encode` and `info`
+  have no such limit.
 - A palette is restored as RGB, grays of under 8 bits as 8, and a transparent color as an alpha
   channel. Alpha meets the limit like any other channel.
 - Of a PNG's other chunks, only the scale and the color chunks (gAMA, cHRM, sRGB, iCCP and cICP) are

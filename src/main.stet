@@ -1,37 +1,45 @@
 // The command line. This is the only module that touches files.
 import cli
 import io
+import ./bands
 import ./damage { Damage }
 import ./distance { Distance }
 import ./limit { Limit }
-import ./picture { Scan }
 import ./png/reader { Unreadable }
 import ./png/writer
 import ./preview { Dpi, Impossible, Request }
 import ./repeat { Loom }
 import ./summary
 import ./swatch
-import ./swatch_file
+import ./swatch_file { Contents, Megapixels, TooLarge, usual_megapixels }
 
 // Stores a scan of cloth as one clean repeat, a gentle warp and the places where the cloth differs.
 type Command =
-  | encode(scan: cli.File, swatch: cli.File, Encode)  // code a PNG scan as a swatch file
-  | restore(swatch: cli.File, png: cli.File)          // restore the swatch as a PNG
-  | length(swatch: cli.File, png: cli.File, Length)   // make a seamless length of the cloth
-  | info(swatch: cli.File)                            // describe a swatch file
+  | encode(scan: cli.File, swatch: cli.File, Encode)   // code a PNG scan as a swatch file
+  | restore(swatch: cli.File, png: cli.File, Restore)  // restore the swatch as a PNG
+  | length(swatch: cli.File, png: cli.File, Length)    // make a seamless length of the cloth
+  | info(swatch: cli.File)                             // describe a swatch file
 
 data Encode {
   limit: Limit = 4,  // the largest error in any channel of any pixel, from 0 to 255
+}
+
+data Restore {
+  // refuse a larger swatch, which may not fit in memory
+  max_megapixels: Megapixels = usual_megapixels,
 }
 
 data Length {
   length: Distance,  // how long, such as 2m, 30in or 4000px
   width: Distance?,  // how wide, if not as wide as the swatch
   dpi: Dpi?,         // the resolution, if not the scan's
+  // refuse a larger swatch, which may not fit in memory
+  max_megapixels: Megapixels = usual_megapixels,
 }
 
 Command is cli.Cli
 Encode is cli.Cli { limit as "-l --limit LEVELS" }
+Restore is cli.Cli
 Length is cli.Cli { length as "--length DISTANCE", width as "--width DISTANCE" }
 
 type WouldOverwrite {}
@@ -43,18 +51,26 @@ fn encode(input: Path, output: Path, limit: Limit) {
   print_summary(file)
 }
 
-fn restore(input: Path, output: Path) {
+fn restore(input: Path, output: Path, allowed: Megapixels) {
+  // However a file is forged, no larger picture or tile is decoded than was allowed.
+  claim before bands.decode(shape, _, _, _) { shape.width * shape.height <= allowed * 1_000_000 }
+
   refuse_same_file(input, output)
-  Scan { picture, details } = swatch.restore(io.read(input))
+  contents = read_swatch(input, allowed)
+  (picture, details) = (swatch.picture_of(contents), contents.details)
   io.save_with(output, add => {
     writer.write(picture.shape, details, (top, bottom) => copy picture.rows(top, bottom), add)
   })
 }
 
 fn make_length(input: Path, output: Path, options: Length) {
+  claim before bands.decode(shape, _, _, _) {
+    shape.width * shape.height <= options.max_megapixels * 1_000_000
+  }
+
   refuse_same_file(input, output)
   request = Request { length: options.length, width: options.width, dpi: options.dpi }
-  planned = preview.plan(swatch_file.unpack(io.read(input)), request)
+  planned = preview.plan(read_swatch(input, options.max_megapixels), request)
   loom = Loom.new(planned.repeat, planned.shape)
   io.save_with(output, add => {
     writer.write(planned.shape, planned.details, (top, bottom) => loom.rows(top, bottom), add)
@@ -63,6 +79,12 @@ fn make_length(input: Path, output: Path, options: Length) {
   if planned.is_mirrored {
     io.print_error("swatch: this cloth has no repeat, so the length mirrors the whole swatch")
   }
+}
+
+fn read_swatch(input: Path, allowed: Megapixels) -> Contents {
+  contents = swatch_file.unpack(io.read(input))
+  contents.refuse_over(allowed)
+  contents
 }
 
 fn print_summary(file: [u8]) {
@@ -76,7 +98,7 @@ fn refuse_same_file(input: Path, output: Path) {
 fn run(command: Command) {
   match command {
     :encode(scan, file, options) => encode(scan.path(), file.path(), options.limit)
-    :restore(file, png) => restore(file.path(), png.path())
+    :restore(file, png, options) => restore(file.path(), png.path(), options.max_megapixels)
     :length(file, png, options) => make_length(file.path(), png.path(), options)
     :info(file) => print_summary(io.read(file.path()))
   }
@@ -84,7 +106,7 @@ fn run(command: Command) {
 
 fn Command.input(self) -> read cli.File {
   match self {
-    :encode(file, _, _) | :restore(file, _) | :length(file, _, _) | :info(file) => file
+    :encode(file, _, _) | :restore(file, _, _) | :length(file, _, _) | :info(file) => file
   }
 }
 
@@ -95,6 +117,10 @@ fn main() -> u8 {
     return match e {
       Unreadable(reason) => io.report(1, "swatch: {input}: {reason.message}")
       Damage(reason) => io.report(1, "swatch: {input}: {reason.message}")
+      TooLarge(size) => io.report(
+        1,
+        "swatch: {input}: it's too large, at {size.megapixels} megapixels; if you trust it and have the memory, add --max-megapixels {size.megapixels}",
+      )
       Impossible(reason) => io.report(2, "swatch: {input}: {reason.message}")
       WouldOverwrite(_) => io.report(2, "swatch: {input}: the output would overwrite this input")
       io.Error(reason) => io.report(2, "swatch: {reason}")

@@ -3,7 +3,10 @@ import server/scenarios {
   CommandResult, check_all_or_nothing, read_file_bytes, run_command, write_file,
 }
 import ./cloth { Cloth }
-import ./picture { Details, Picture, Scale, Shape }
+import ./coded_repeat { CodedRepeat }
+import ./grid { Grid }
+import ./picture { Details, Picture, Scale, Scan, Shape, Side }
+import ./repeat { Layout, Step }
 
 fn png_of(scan: Scan) -> List<u8> {
   var file = List<u8>()
@@ -151,5 +154,62 @@ test "a length of something that isn't a whole swatch file is refused" with scen
     expect result.exit_code == exit_code and result.stdout == "" and result.stderr.contains(words)
     expect read_file_bytes("jacket.png") is none
     expect saved("cut.swatch") == "SWATCH but cut short\n".bytes
+  })
+}
+
+// A file with a right checksum, and as many bands as its shape needs.
+fn forged(width: Side, height: Side, repeat: CodedRepeat? = none) -> List<u8> {
+  swatch_file.pack(Contents {
+    shape: Shape { width, height, channels: 4 },
+    details: Details {},
+    limit: 0,
+    repeat,
+    bands: List.filled(height.ceil_div(256), List.filled(8, u8(0))),
+  })
+}
+
+fn too_large(megapixels: Int) -> CommandResult {
+  advice = "if you trust it and have the memory, add --max-megapixels {megapixels}"
+  refusal(1, "a.swatch: it's too large, at {megapixels} megapixels; {advice}")
+}
+
+const decoding_commands = ["restore a.swatch a.png", "length a.swatch a.png --length 9px"]
+
+test "a file that claims a huge picture or a huge tile is refused" with scenarios {
+  small = Shape { width: 1, height: 1, channels: 4 }
+  step = Step { across: 0, down: 0 }
+  huge_tile = CodedRepeat {
+    tile_width: 1 << 20,
+    tile_height: 1 << 20,
+    tile_limit: 0,
+    tile: List.filled(4096, List.filled(8, u8(0))),
+    layout: Layout { right: step, down: step },
+    warp: Grid.filled(small, 32, 2, 0).encode(),
+    shading: Grid.filled(small, 32, 4, 256).encode(),
+  }
+
+  scenarios.run(main, autostart: false, () => {
+    (file, megapixels) = each(
+      (forged(1 << 20, 1 << 20), 1_099_512),
+      (forged(15_000, 10_001), 151),
+      (forged(1, 1, huge_tile), 1_099_512),
+    )
+
+    write_file("a.swatch", file)
+    expect run_command(each(decoding_commands)) == too_large(megapixels)
+    expect read_file_bytes("a.png") is none
+    expect run_command("info a.swatch").exit_code == 0
+  })
+}
+
+test "--max-megapixels says how large a swatch may be" with scenarios {
+  scenarios.run(main, autostart: false, () => {
+    command = each(decoding_commands)
+    malformed = refusal(1, "a.swatch: the swatch file's contents are malformed")
+    write_file("a.swatch", forged(1000, 1000))
+    expect run_command("{command} --max-megapixels 1") == malformed
+    write_file("a.swatch", forged(1000, 1001))
+    expect run_command("{command} --max-megapixels 1") == too_large(2)
+    expect run_command("{command} --max-megapixels 2") == malformed
   })
 }

@@ -39,6 +39,27 @@ pub fn unpack(file: [u8]) -> Contents fails Damage {
   bytes.try_decode<Contents>(body) else fail Damage.malformed
 }
 
+// The largest is enough for any picture and its tile.
+pub type Megapixels = Int where 1 <= it <= 2_200_000
+
+// This is enough for A2 at 600 dpi, or A4 at 1200.
+pub const usual_megapixels = 150
+
+pub data TooLarge { megapixels: Int }
+
+// Plain cloth takes almost no bytes, so even a well-formed file of a few kilobytes can stand for
+// more pixels than any machine has room for. This counts the picture's and the tile's.
+pub fn Contents.refuse_over(self, allowed: Megapixels) {
+  claim fails == (@shape.width * @shape.height + @tile_pixels() > allowed * 1_000_000)
+
+  megapixels = (@shape.pixel_count() + @tile_pixels()).ceil_div(1_000_000)
+  if megapixels > allowed { fail TooLarge { megapixels } }
+}
+
+fn Contents.tile_pixels(self) -> Size {
+  if @repeat is some(repeat) { repeat.tile_width * repeat.tile_height } else { 0 }
+}
+
 test "contents read back exactly" (contents: Contents) { expect unpack(pack(contents)) == contents }
 
 test "a file that's changed or cut short is refused" (contents: Contents, position: u16, flip: u8) {
