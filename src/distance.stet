@@ -29,8 +29,25 @@ pub Distance is FromText {
 
 // Returns none if it's a physical distance and there's no scale.
 pub fn Distance.in_pixels(self, pixels_per_meter: F64?) -> F64? {
+  claim (result is none) == (@is_physical() and pixels_per_meter is none)
+  claim if result is some(pixels) { identical(pixels, @exact_pixels(pixels_per_meter else 0.0)) }
+
   meters = @unit.meters else return @amount
   @amount * meters * try pixels_per_meter
+}
+
+pub spec fn Distance.is_physical(self) -> Bool { @unit is not :pixel }
+
+// How many pixels it is at a scale. This has the units' sizes again, to check the table's.
+pub spec fn Distance.exact_pixels(self, pixels_per_meter: F64) -> F64 {
+  match @unit {
+    :millimeter => @amount * 0.001 * pixels_per_meter
+    :centimeter => @amount * 0.01 * pixels_per_meter
+    :meter => @amount * 1.0 * pixels_per_meter
+    :inch => @amount * 0.0254 * pixels_per_meter
+    :yard => @amount * (36.0 * 0.0254) * pixels_per_meter
+    :pixel => @amount
+  }
 }
 
 fn pixels_at_254_dpi(text: Str) -> Int? {

@@ -7,8 +7,9 @@ import ./distance { Distance }
 import ./limit { Limit }
 import ./png/reader { Unreadable }
 import ./png/writer
-import ./preview { Dpi, Impossible, Request }
+import ./preview
 import ./repeat { Loom }
+import ./sheet { Dpi, Impossible, Request }
 import ./summary
 import ./swatch
 import ./swatch_file { Contents, Megapixels, TooLarge, usual_megapixels }
@@ -66,6 +67,15 @@ fn restore(input: Path, output: Path, allowed: Megapixels) {
 fn make_length(input: Path, output: Path, options: Length) {
   claim before bands.decode(shape, _, _, _) {
     shape.width * shape.height <= options.max_megapixels * 1_000_000
+  }
+
+  // The PNG is given the size and the scale that were planned for these options.
+  claim before writer.write(shape, details, _, _) {
+    any preview.plan(_, request) returned planned {
+      identical(request, Request { length: options.length, width: options.width, dpi: options.dpi })
+        and shape == planned.shape
+        and details == planned.details
+    }
   }
 
   refuse_same_file(input, output)

@@ -1,5 +1,8 @@
 import ./cloth { noise, paint }
+import ./distance { Distance }
+import ./picture { Scale }
 import ./repeat { Loom }
+import ./sheet { Dpi }
 import ./swatch_file { unpack }
 
 test "cloth with no repeat is mirrored without its lid" {
@@ -46,4 +49,18 @@ test "a length from a saved design is that design, without its flaw" {
   for y in 0..200 {
     expect loom.rows(y, y + 1) == swatch_rows.rows(y % 10, y % 10 + 1)
   }
+}
+
+test "a file with any scale gives a length at any resolution, or is refused" (
+  scale: Scale?,
+  dpi: Dpi?,
+) {
+  contents = Contents { ..unpack(each(flawed, design)), details: Details { scale } }
+  side = Distance.read("5px") else panic("it's a distance")
+  made = plan(contents, Request { length: side, width: side, dpi }) catch Impossible(reason) {
+    expect dpi is not none and reason is :no_scale | :too_coarse
+    return
+  }
+
+  expect Loom.new(made.repeat, made.shape).rows(0, 5).size == 5 * 5 * 3
 }
