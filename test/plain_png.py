@@ -43,21 +43,27 @@ def size_and_scale(path):
     return struct.unpack(">II", found[b"IHDR"][:8]), scale
 
 
-def read_rows(path):
+def predictions(left, above, corner):
+    """What each filter predicts."""
+    paeth = min((left, above, corner), key=lambda value: abs(left + above - corner - value))
+    return 0, left, above, (left + above) // 2, paeth
+
+
+def read_rows(path, columns=None):
+    """Returns whole rows, or only their first few pixels."""
     found = chunks(path)
     width, height, depth, color_type = struct.unpack(">IIBB", found[b"IHDR"][:10])
     assert depth == 8
     step = {number: channels for channels, number in COLOR_TYPES.items()}[color_type]
     raw, size = zlib.decompress(found[b"IDAT"]), width * step
     assert len(raw) == height * (size + 1)
-    rows, above = [], bytes(size)
+    kept = step * (columns or width)
+    rows, above = [], bytes(kept)
     for start in range(0, len(raw), size + 1):
-        kind, row = raw[start], bytearray(raw[start + 1:start + 1 + size])
-        for at in range(size):
+        kind, row = raw[start], bytearray(raw[start + 1:start + 1 + kept])
+        for at in range(kept):
             a, c = (row[at - step], above[at - step]) if at >= step else (0, 0)
-            b = above[at]
-            paeth = min((a, b, c), key=lambda value: abs(a + b - c - value))
-            row[at] = (row[at] + (0, a, b, (a + b) // 2, paeth)[kind]) % 256
+            row[at] = (row[at] + predictions(a, above[at], c)[kind]) % 256
         above = bytes(row)
         rows.append(above)
     return rows

@@ -1,4 +1,7 @@
 // PNG's row filters, which store each byte as its difference from a prediction.
+import ../picture { Side, max_side }
+
+pub type RowSize = Int where 1 <= it <= 4 * max_side
 
 pub type Filter = unchanged | left | above | average | paeth
 
@@ -12,6 +15,7 @@ inline fn paeth(left: u8, above: u8, corner: u8) -> u8 {
 // Undoes a filter in place. `step` is the size of a pixel in bytes, rounded up.
 pub simd fn unfilter(filter: Filter, step: Int, above: [u8], edit row: [u8]) {
   require above.size == row.size, 1 <= step <= row.size
+  claim never panics
 
   match filter {
     :unchanged => {}
@@ -28,6 +32,29 @@ pub simd fn unfilter(filter: Filter, step: Int, above: [u8], edit row: [u8]) {
       }
     }
   }
+}
+
+// Undoes `filter_band`, or any other filtering of a whole picture. Returns none if a row's filter
+// is unknown.
+pub fn unfilter_band(filtered: [u8], count: Side, row_size: RowSize, step: Int) -> List<u8>? {
+  require filtered.size == count * (row_size + 1), 1 <= step <= row_size
+  claim never panics
+  claim terminates
+  claim if result is some(rows) { rows.size == count * row_size }
+
+  var rows = List<u8>(), above = List.filled(row_size, u8(0))
+  rows.reserve(count * row_size)
+  for y in 0..count {
+    invariant above.size == row_size and rows.size == y * row_size
+
+    line = filtered[y * (row_size + 1)..(y + 1) * (row_size + 1)]
+    var row = copy line[1..]
+    unfilter(try Filter.all.get(line[0]), step, above, edit row)
+    rows.extend(row)
+    above = row
+  }
+
+  rows
 }
 
 // Returns the rows, each filtered and led by its filter's number. The first doesn't depend on the

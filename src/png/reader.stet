@@ -1,8 +1,10 @@
 // Reads a PNG file of up to 8 bits a sample, with its physical scale and its color chunks.
 import crc
 import cursor
-import ../picture { ColorChunk, ColorChunkKind, Details, Picture, Scale, Scan, Shape, Side }
-import ./filters { Filter, unfilter }
+import ../picture {
+  Channels, ColorChunk, ColorChunkKind, Details, Picture, Scale, Scan, Shape, Side,
+}
+import ./filters { RowSize, unfilter_band }
 import ./inflate { inflate }
 
 pub const signature: [u8; 8] = [0x89, 'P', 'N', 'G', '\r', '\n', 0x1A, '\n']
@@ -14,7 +16,7 @@ pub table Unreadable | message: LogLine {
   too_large          | "a side of the picture is over 1,048,576 pixels"
 }
 
-pub table ColorType | number: u8 | channels: Int {
+pub table ColorType | number: u8 | channels: Channels {
   gray              | 0          | 1
   gray_alpha        | 4          | 2
   rgb               | 2          | 3
@@ -23,6 +25,13 @@ pub table ColorType | number: u8 | channels: Int {
 }
 
 data Header { width: Side, height: Side, depth: Int, color_type: ColorType, is_interlaced: Bool }
+  where depth == 8 or (depth is 1 | 2 | 4 and color_type.channels == 1)
+
+spec fn Header.fits(self, samples: [u8]) -> Bool {
+  every sample in samples { sample < 1 << @depth }
+}
+
+fn Header.sample_count(self) -> Size { @width * @color_type.channels * @height }
 
 data Chunks {
   header: Header,
@@ -33,6 +42,10 @@ data Chunks {
 }
 
 pub fn read(file: [u8]) -> Scan fails Unreadable {
+  // No file can crash it or hang it.
+  claim never panics
+  claim terminates
+
   body = file.strip_prefix(signature) else fail Unreadable.not_png
   chunks = read_chunks(body) catch cursor.Error(_) { fail Unreadable.damaged }
   stored = stored_samples(chunks.header, chunks.compressed)
@@ -47,6 +60,9 @@ fn next_chunk(edit input: cursor.Cursor) -> [u8] {
 }
 
 fn read_chunks(body: [u8]) -> Chunks {
+  claim never panics
+  claim terminates
+
   var input = cursor.new(body)
   first = next_chunk(edit input).strip_prefix("IHDR") else fail Unreadable.damaged
   var chunks = Chunks { header: read_header(first) }
@@ -94,48 +110,75 @@ fn read_scale(contents: [u8]) -> Scale {
 }
 
 // A pass holds every `x_step`th pixel from `left`, in every `y_step`th row from `top`.
-data Pass { left: Int, top: Int, x_step: Int, y_step: Int, columns: Int, rows: Int, row_size: Int }
+data Pass { left: Int, top: Int, x_step: Int, y_step: Int }
+  where 0 <= left < x_step <= 8 and 0 <= top < y_step <= 8
 
 const adam7 = [
-  (0, 0, 8, 8),
-  (4, 0, 8, 8),
-  (0, 4, 4, 8),
-  (2, 0, 4, 4),
-  (0, 2, 2, 4),
-  (1, 0, 2, 2),
-  (0, 1, 1, 2),
+  Pass { left: 0, top: 0, x_step: 8, y_step: 8 },
+  Pass { left: 4, top: 0, x_step: 8, y_step: 8 },
+  Pass { left: 0, top: 4, x_step: 4, y_step: 8 },
+  Pass { left: 2, top: 0, x_step: 4, y_step: 4 },
+  Pass { left: 0, top: 2, x_step: 2, y_step: 4 },
+  Pass { left: 1, top: 0, x_step: 2, y_step: 2 },
+  Pass { left: 0, top: 1, x_step: 1, y_step: 2 },
 ]
 
-fn Header.passes(self) -> List<Pass> {
-  var passes = List<Pass>()
-  whole = [(0, 0, 1, 1)]
-  for (left, top, x_step, y_step) in if @is_interlaced { adam7[..] } else { whole[..] } {
-    if left >= @width or top >= @height { continue }
-    (columns, rows) = ((@width - left).ceil_div(x_step), (@height - top).ceil_div(y_step))
-    row_size = (columns * @color_type.channels * @depth).ceil_div(8)
-    passes.push(Pass { left, top, x_step, y_step, columns, rows, row_size })
+const whole = [Pass { left: 0, top: 0, x_step: 1, y_step: 1 }]
+
+// How many of a pass's rows are in the picture, and their size. A small picture has empty passes.
+fn Pass.extent(self, header: Header) -> (Side, RowSize)? {
+  claim never panics
+  claim if result is some((rows, row_size)) {
+    @top + (rows - 1) * @y_step < header.height
+      and 8 * row_size >= @columns(header) * header.color_type.channels * header.depth
+      and row_size >= header.color_type.channels
   }
 
-  passes
+  if @left >= header.width or @top >= header.height { return none }
+  bits = @columns(header) * header.color_type.channels * header.depth
+  ((header.height - @top).ceil_div(@y_step), bits.ceil_div(8))
 }
+
+fn Pass.columns(self, header: Header) -> Size { max(header.width - @left, 0).ceil_div(@x_step) }
 
 // Returns a byte for each sample or palette index, in row order.
 fn stored_samples(header: Header, compressed: [u8]) -> List<u8> {
-  passes = header.passes()
-  size = passes.sum(pass => pass.rows * (1 + pass.row_size))
-  var raw = inflate(compressed, size) catch _ { fail Unreadable.damaged }
+  claim never panics
+  claim terminates
+  claim if succeeds { result.size == header.sample_count() and header.fits(result) }
+
+  if header.depth < 8 or header.is_interlaced { return scattered_samples(header, compressed) }
   channels = header.color_type.channels
-  var samples = List.filled(header.width * header.height * channels, u8(0)), at = 0
+  row_size = header.width * channels
+  filtered = inflate(compressed, header.height * (row_size + 1)) catch _ { fail Unreadable.damaged }
+  unfilter_band(filtered, header.height, row_size, channels) else fail Unreadable.damaged
+}
+
+// The same, for samples that are packed into bytes or stored in several passes.
+fn scattered_samples(header: Header, compressed: [u8]) -> List<u8> {
+  claim never panics
+  claim terminates
+  claim if succeeds { result.size == header.sample_count() and header.fits(result) }
+
+  passes = if header.is_interlaced { adam7[..] } else { whole[..] }
+  var size = 0
+  for done, pass in passes {
+    invariant 0 <= size <= done << 43
+
+    if pass.extent(header) is some((count, row_size)) { size += count * (row_size + 1) }
+  }
+
+  filtered = inflate(compressed, size) catch _ { fail Unreadable.damaged }
+  var input = cursor.new(filtered), samples = List.filled(header.sample_count(), u8(0))
+  (channels, stride) = (header.color_type.channels, header.width * header.color_type.channels)
   for pass in passes {
-    var above = List.filled(pass.row_size, u8(0))
-    for row_number in 0..pass.rows {
-      filter = Filter.all.get(raw[at]) else fail Unreadable.damaged
-      edit row = raw[at + 1..at + 1 + pass.row_size]
-      unfilter(filter, channels, above, edit row)
-      above[..].copy_from(row)
-      start = (pass.top + row_number * pass.y_step) * header.width * channels
-      spread(header, pass, row, edit samples[start..start + header.width * channels])
-      at += 1 + pass.row_size
+    (count, row_size) = pass.extent(header) else continue
+    band = input.bytes(count * (row_size + 1)) catch _ { fail Unreadable.damaged }
+    rows = unfilter_band(band, count, row_size, channels) else fail Unreadable.damaged
+    for number in 0..count {
+      y = pass.top + number * pass.y_step
+      row = rows[number * row_size..(number + 1) * row_size]
+      spread(header, pass, row, edit samples[y * stride..(y + 1) * stride])
     }
   }
 
@@ -144,19 +187,28 @@ fn stored_samples(header: Header, compressed: [u8]) -> List<u8> {
 
 // Puts the samples from one row of a pass in their places in a row of the picture.
 fn spread(header: Header, pass: Pass, row: [u8], edit out: [u8]) {
-  if header.depth == 8 and pass.x_step == 1 { return out.copy_from(row) }
+  proved require 8 * row.size >= pass.columns(header) * header.color_type.channels * header.depth
+  proved require out.size == header.width * header.color_type.channels, header.fits(out)
+  claim never panics
+  claim header.fits(out)
+
   channels = header.color_type.channels
-  for column in 0..pass.columns {
+  for column in 0..pass.columns(header) {
+    x = pass.left + column * pass.x_step
+    prove x < header.width by { cases pass.x_step }
     for channel in 0..channels {
       bit = (column * channels + channel) * header.depth
-      value = (row[bit / 8] <<% (bit % 8)) >> (8 - header.depth)
-      out[(pass.left + column * pass.x_step) * channels + channel] = value
+      out[x * channels + channel] = (row[bit / 8] <<% (bit % 8)) >> (8 - header.depth)
     }
   }
 }
 
 // Looks up a palette's colors, widens grays to 8 bits, and makes transparency an alpha channel.
 fn expand(chunks: Chunks, take stored: List<u8>) -> Picture {
+  proved require stored.size == chunks.header.sample_count(), chunks.header.fits(stored)
+  claim never panics
+  claim terminates
+
   Header { width, height, depth, color_type, .. } = chunks.header
   transparency = if color_type is :gray_alpha | :rgb_alpha { none } else { chunks.transparency }
   if color_type is not :indexed and depth == 8 and transparency is none {
@@ -166,8 +218,13 @@ fn expand(chunks: Chunks, take stored: List<u8>) -> Picture {
     }
   }
 
+  colors = if color_type is :indexed { 3 } else { color_type.channels }
+  shape = Shape { width, height, channels: colors + Int(transparency is not none) }
   var samples = List<u8>()
-  for pixel in stored.chunks(color_type.channels) {
+  for at in 0..shape.pixel_count() {
+    invariant samples.size == at * shape.channels
+
+    pixel = stored[at * color_type.channels..(at + 1) * color_type.channels]
     if color_type is :indexed {
       index = Int(pixel[0])
       samples.extend(chunks.palette.slice(3 * index, 3 * index + 3) else fail Unreadable.damaged)
@@ -180,7 +237,7 @@ fn expand(chunks: Chunks, take stored: List<u8>) -> Picture {
     }
   }
 
-  Picture { shape: Shape { width, height, channels: samples.size / (width * height) }, samples }
+  Picture { shape, samples }
 }
 
 fn matches_key(pixel: [u8], key: [u8]) -> Bool {

@@ -9,6 +9,10 @@ pub const length_order = [16, 17, 18, 0, 8, 7, 9, 6, 10, 5, 11, 4, 12, 3, 13, 2,
 // Returns each symbol's canonical Huffman code, reversed so that its first bit is its lowest.
 // Returns none if there are too many short lengths for that.
 pub fn huffman_codes(lengths: [u8]) -> List<u16>? {
+  claim never panics
+  claim terminates
+  claim if result is some(codes) { codes.size == lengths.size }
+
   var codes = List.filled(lengths.size, u16(0)), next = 0
   for length in 1..=max_code_length {
     next *= 2
@@ -24,11 +28,15 @@ pub fn huffman_codes(lengths: [u8]) -> List<u16>? {
 }
 
 const modulus = 65521
+type Residue = Int where 0 <= it < modulus
 
 // The Adler-32 checksum of some bytes, in a form that can be joined to the next bytes'.
-pub data Adler { sum: Int = 1, sum_of_sums: Int = 0, size: Int = 0 }
+pub data Adler { sum: Residue = 1, sum_of_sums: Residue = 0, size: Size = 0 }
 
 pub fn Adler.of(bytes: [u8]) -> Adler {
+  claim never panics
+  claim terminates
+
   var adler = Adler {}
   for chunk in bytes.chunks(4096) { adler = adler.then(adler_of_chunk(chunk)) }
   adler
