@@ -4,7 +4,7 @@ import cursor
 import ../picture {
   Channels, ColorChunk, ColorChunkKind, Details, Picture, Scale, Scan, Shape, Side,
 }
-import ./filters { RowSize, unfilter_band }
+import ./filters { RowSize, stores, unfilter_band }
 import ./inflate { inflate }
 
 pub const signature: [u8; 8] = [0x89, 'P', 'N', 'G', '\r', '\n', 0x1A, '\n']
@@ -146,6 +146,13 @@ fn stored_samples(header: Header, compressed: [u8]) -> List<u8> {
   claim never panics
   claim terminates
   claim if succeeds { result.size == header.sample_count() and header.fits(result) }
+
+  // An ordinary scan's samples are those that its inflated bytes stand for.
+  claim if succeeds and header.depth == 8 and not header.is_interlaced {
+    (step, size) = (header.color_type.channels, header.width * header.color_type.channels)
+    inflate(compressed, header.height * (size + 1)) returns filtered
+      and stores(filtered, result, header.height, size, step, repeated_byte(0, size))
+  }
 
   if header.depth < 8 or header.is_interlaced { return scattered_samples(header, compressed) }
   channels = header.color_type.channels

@@ -23,8 +23,8 @@ pub fn write<E>(
   var checksum = Adler {}
   for batch in tops.chunks(bands_at_once) {
     bands = parallel.map(batch, top => {
-      samples = rows(top, min(top + band_rows, shape.height))
-      filtered = filter_band(samples, shape.row_size(), shape.channels)
+      count = min(band_rows, shape.height - top)
+      filtered = filter_band(rows(top, top + count), count, shape.row_size(), shape.channels)
       (chunk("IDAT", deflate.compress_piece(filtered)), Adler.of(filtered))
     })
 
