@@ -6,6 +6,7 @@ import ../picture {
 }
 import ./filters { RowSize, stores, unfilter_band }
 import ./inflate { inflate }
+import ./layout { records, scale_in }
 
 pub const signature: [u8; 8] = [0x89, 'P', 'N', 'G', '\r', '\n', 0x1A, '\n']
 
@@ -46,13 +47,25 @@ pub fn read(file: [u8]) -> Scan fails Unreadable {
   claim never panics
   claim terminates
 
+  // The scan has the size and the scale that the file records.
+  claim if succeeds { records(file, result.picture.shape, result.details.scale) }
+
   body = file.strip_prefix(signature) else fail Unreadable.not_png
   chunks = read_chunks(body) catch cursor.Error(_) { fail Unreadable.damaged }
+  prove body == file[8..]
   stored = stored_samples(chunks.header, chunks.compressed)
   Scan { picture: expand(chunks, stored), details: chunks.details }
 }
 
 fn next_chunk(edit input: cursor.Cursor) -> [u8] {
+  claim if succeeds {
+    rest = old input.rest
+    rest.be32(0) is some(size)
+      and rest.size >= 12 + size
+      and result == rest[4..8 + size]
+      and input.rest == rest[12 + size..]
+  }
+
   size = input.be32()
   tagged = input.bytes(4 + Int(size))
   if input.be32() != crc.crc32(0, tagged) { fail Unreadable.damaged }
@@ -62,11 +75,20 @@ fn next_chunk(edit input: cursor.Cursor) -> [u8] {
 fn read_chunks(body: [u8]) -> Chunks {
   claim never panics
   claim terminates
+  claim if succeeds {
+    body.be32(8) is some(width)
+      and width == result.header.width
+      and body.be32(12) is some(height)
+      and height == result.header.height
+      and scale_in(body, none) == result.details.scale
+  }
 
   var input = cursor.new(body)
   first = next_chunk(edit input).strip_prefix("IHDR") else fail Unreadable.damaged
   var chunks = Chunks { header: read_header(first) }
   loop {
+    invariant scale_in(input.rest, chunks.details.scale) == scale_in(body, none)
+
     chunk = next_chunk(edit input)
     (tag, contents) = (chunk[..4].utf8() else fail Unreadable.damaged, chunk[4..])
     match tag {
@@ -215,6 +237,9 @@ fn expand(chunks: Chunks, take stored: List<u8>) -> Picture {
   proved require stored.size == chunks.header.sample_count(), chunks.header.fits(stored)
   claim never panics
   claim terminates
+  claim if succeeds {
+    result.shape.width == chunks.header.width and result.shape.height == chunks.header.height
+  }
 
   Header { width, height, depth, color_type, .. } = chunks.header
   transparency = if color_type is :gray_alpha | :rgb_alpha { none } else { chunks.transparency }
