@@ -45,7 +45,24 @@ Length is cli.Cli { length as "--length DISTANCE", width as "--width DISTANCE" }
 
 type WouldOverwrite {}
 
+// A file is only ever written by a save, which is all or nothing, and only once it's been seen not
+// to be the input.
+claim never uses files except [files.read, io.save, io.save_with]
+claim before io.save(path, _, _) { is_apart_from_inputs(path) }
+claim before io.save_with(path, _, _) { is_apart_from_inputs(path) }
+
+spec fn is_apart_from_inputs(output: Path) -> Bool {
+  every io.read(input, _) returned _ { io.is_same_file(input, output) returned false }
+}
+
 fn encode(input: Path, output: Path, limit: Limit) {
+  // What's saved is the file for the scan that was read, at the limit that was asked for.
+  claim before io.save(_, file, _) {
+    any io.read(path, _) returned png {
+      path == input and reader.read(png) returns scan and swatch.restores(file, scan, limit)
+    }
+  }
+
   refuse_same_file(input, output)
   file = swatch.encode(reader.read(io.read(input)), limit)
   io.save(output, file)
@@ -55,6 +72,13 @@ fn encode(input: Path, output: Path, limit: Limit) {
 fn restore(input: Path, output: Path, allowed: Megapixels) {
   // However a file is forged, no larger picture or tile is decoded than was allowed.
   claim before bands.decode(shape, _, _, _) { shape.width * shape.height <= allowed * 1_000_000 }
+
+  // The PNG is given the restored scan's size, scale and color chunks.
+  claim before writer.write(shape, details, _, _) {
+    any read_swatch(_, _) returned contents {
+      shape == contents.shape and details == contents.details
+    }
+  }
 
   refuse_same_file(input, output)
   contents = read_swatch(input, allowed)

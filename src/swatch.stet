@@ -21,7 +21,7 @@ pub fn encode(scan: Scan, limit: Limit) -> List<u8> {
   file
 }
 
-fn restores(file: [u8], scan: Scan, limit: Limit) -> Bool {
+pub fn restores(file: [u8], scan: Scan, limit: Limit) -> Bool {
   claim result == (is_faithful(restore(file), scan, limit) catch _ { false })
 
   restored = restore(file) catch _ { return false }

@@ -39,6 +39,18 @@ pub fn unpack(file: [u8]) -> Contents fails Damage {
   bytes.try_decode<Contents>(body) else fail Damage.malformed
 }
 
+// Changing any one byte of a good file gets it refused.
+pub proof fn damage_is_refused(file: [u8], damaged: [u8], at: Int, byte: u8) {
+  require 0 <= at < file.size, byte != file[at], damaged == file.with_item_at(at, byte)
+  claim if unpack(file) succeeds { unpack(damaged) fails _ }
+
+  (start, end) = (signature.size, file.size - 4)
+  if start <= at < end {
+    prove damaged[start..end] == file[start..end].with_item_at(at - start, byte)
+    crc.crc32_shows_change(0, file[start..end], at - start, byte)
+  }
+}
+
 // The largest is enough for any picture and its tile.
 pub type Megapixels = Int where 1 <= it <= 2_200_000
 
