@@ -68,7 +68,6 @@ pub fn decode(shape: Shape, bands: [List<u8>], loom: Loom?, limit: Limit) -> Pic
   var samples = List.filled(shape.sample_count(), u8(0)), is_whole = List.filled(bands.size, false)
   band_size = band_rows * shape.row_size()
   parallel.each_index(bands.size, band => {
-    invariant every done in 0..band { decode_band(shape, done, bands[done], loom, limit) returns _ }
     invariant every done in 0..band {
       if decode_band(shape, done, bands[done], loom, limit) is some(rows) {
         is_whole[done] and rows == band_of(shape, samples, done)

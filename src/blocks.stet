@@ -88,7 +88,6 @@ pub simd fn decode(shape: Shape, coded: [u8], expected: [u8]?, limit: Limit) -> 
   var headers = Headers.new(shape), coder = RowCoder.new(shape, limit)
   var blocks = List<Block>(), restored = List<u8>()
   for y in 0..shape.height {
-    invariant coder.shape == shape and restored.size == y * shape.row_size()
     invariant y == 0 or blocks.size == shape.width.ceil_div(block_side)
 
     if y % block_side == 0 {
@@ -306,14 +305,6 @@ fn flat_color(shape: Shape, scanned: [u8], area: Area, last_color: Color, limit:
 
   var color = last_color
   for channel in 0..shape.channels {
-    invariant every k in 0..4 {
-      if k < channel {
-        lies_between(shape, scanned, area, k, color[k] - limit, color[k] + limit)
-      } else {
-        color[k] == last_color[k]
-      }
-    }
-
     (darkest, lightest) = try narrow_range(shape, scanned, area, channel, 2 * limit)
 
     // Where there's a choice, the middle looks best, but the last color costs least.
@@ -360,9 +351,6 @@ inline fn narrow_range(
       invariant 0 <= darkest <= earlier.0
         and earlier.1 <= lightest <= 255
         and (x == area.left or darkest <= lightest)
-      invariant every left in area.left..x {
-        darkest <= sample_at(row, shape.channels, left, channel) <= lightest
-      }
 
       value = Int(row[x * shape.channels + channel])
       (darkest, lightest) = (min(darkest, value), max(lightest, value))

@@ -171,8 +171,6 @@ inline fn Encoder.put_class(edit self, odds: Odds, class: Class) {
     if odds.first_slot(class) <= slot < odds.first_slot(class + 1) {
       odds.class_at(i32(slot)) == class
     }
-  } by {
-    cases class
   }
 
   @put_slots(slot_bits, odds.first_slot(class), odds.first_slot(class + 1))
@@ -252,8 +250,9 @@ fn carry(edit out: [u8]) {
   claim big_endian(out) == big_endian(old out) + 1
 
   for at in reverse 0..out.size {
+    // The bytes that have been passed rolled over, and the rest are untouched.
     invariant out[..at] == (old out)[..at]
-    invariant every i in at..out.size { out[i] == 0 and (old out)[i] == 255 }
+      and every i in at..out.size { out[i] == 0 and (old out)[i] == 255 }
 
     out[at] +%= 1
     if out[at] != 0 {
@@ -271,11 +270,7 @@ pub fn Encoder.finish(take self) -> List<u8> {
   claim @reader(result) is some(last) and last.finish() succeeds
 
   @narrow(word - 1, 1)
-  proof {
-    whole_input(@out, @out.size)
-    next_word(@out, @out.size)
-    next_word(@out, @out.size + 4)
-  }
+  proof { whole_input(@out, @out.size) }
 
   take @out
 }
@@ -286,11 +281,6 @@ pub type Decoder { input: [u8], next: Size, code: u64, range: u64 }
 
 pub fn Decoder.new(input: [u8]) -> Decoder {
   claim if Encoder.new().reader(input) is some(first) { succeeds and result == first }
-
-  proof {
-    next_word(input, 0)
-    next_word(input, 4)
-  }
 
   code = (word_at(input, 0) << 32) | word_at(input, 4)
   Decoder { input, next: 8, code, range: u64.max_value() }
@@ -337,7 +327,6 @@ inline fn Decoder.pass_slots(edit self, bits: Bits, first: u64, end: u64) {
   claim never panics
 
   unit = @range >> bits
-  proof slots_fit(@range, bits, end)
   (code, range) = (@code - unit * first, unit * (end - first))
   if range < word {
     @code = (code << 32) | word_at(@input, @next)

@@ -68,11 +68,6 @@ pub spec fn Grid.surrounds(self, layer: Int, x: Int, y: Int) -> Bool {
 pub proof fn surrounds_each_pixel(grid: Grid, shape: Shape, layers: Channels, x: Int, y: Int) {
   require grid.covers(shape, layers), 0 <= x < shape.width, 0 <= y < shape.height
   claim every layer in 0..layers { grid.surrounds(layer, x, y) }
-
-  rows = nodes_along(shape.height, grid.spacing)
-  prove x / grid.spacing + 2 <= grid.columns and y / grid.spacing + 2 <= rows
-  mul_monotonic(y / grid.spacing + 2, rows, grid.columns)
-  cases layers
 }
 
 proof fn spacing_as_bits(spacing: Spacing, x: Int, y: Int) {
@@ -94,7 +89,6 @@ proof fn scaling_is_bounded(value: Int, spacing: Spacing, bits: Int, most: Int) 
   claim ((value << bits) >> (2 * spacing.trailing_zeros())).abs() <= most << 12
 
   spacing_as_bits(spacing, 0, 0)
-  cases spacing.trailing_zeros(), bits
 }
 
 pub data CodedGrid { spacing: Spacing, coded: List<u8> }
@@ -133,7 +127,6 @@ fn encode_values(values: [Value], columns: Side, layers: Channels) -> List<u8> {
       }
     }
 
-    prove values[..at + 1] == values[..at] + [value]
     encoder.put(edit odds[at % layers], value - prediction(values[..at], columns, layers))
   }
 

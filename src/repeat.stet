@@ -126,8 +126,6 @@ simd fn Loom.draw_run(self, left: Int, y: Int, count: Int, edit out: [u8]) {
 
   stride = 4 * (tile.width + 1)
   for x in 0..count {
-    invariant s.period == tile.width << place_bits and t.period == tile.height << place_bits
-
     proof mul_monotonic((t.place >> place_bits) + 1, tile.height, stride)
     at = (t.place >> place_bits) * stride + 4 * (s.place >> place_bits)
     (above, below) = (@pixels[at..at + 8], @pixels[at + stride..at + stride + 8])

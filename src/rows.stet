@@ -136,15 +136,7 @@ fn RowCoder.start_row(edit self, expected: [u8]?) {
   claim @is_like(old self) and @expects(expected)
 
   row = expected else return
-  for k in 0..@shape.channels {
-    invariant every j in 0..k {
-      every x in 0..@shape.width {
-        @channels[j].plane.expected_row()[x] == sample_at(row, @shape.channels, x, j)
-      }
-    }
-
-    @channels[k].plane.set_expected(row, k, @shape.channels)
-  }
+  for k in 0..@shape.channels { @channels[k].plane.set_expected(row, k, @shape.channels) }
 }
 
 // The current row, with each pixel's channels together.
@@ -252,16 +244,7 @@ inline fn RowCoder.keep_expected(edit self, left: Int) {
     }
   }
 
-  for k in 0..@shape.channels {
-    invariant @continues(old self, left)
-    invariant every j in 0..k {
-      every x in left..min(left + block_side, @shape.width) {
-        @channels[j].plane.row()[x] == @channels[j].plane.expected_row()[x]
-      }
-    }
-
-    @channels[k].plane.keep_expected(left)
-  }
+  for k in 0..@shape.channels { @channels[k].plane.keep_expected(left) }
 }
 
 inline fn RowCoder.fill(edit self, left: Int, color: [u8; 4]) {
@@ -273,16 +256,7 @@ inline fn RowCoder.fill(edit self, left: Int, color: [u8; 4]) {
     every x in left..min(left + block_side, @shape.width) { channel.plane.row()[x] == color[k] }
   }
 
-  for k in 0..@shape.channels {
-    invariant @continues(old self, left)
-    invariant every j in 0..k {
-      every x in left..min(left + block_side, @shape.width) {
-        @channels[j].plane.row()[x] == color[j]
-      }
-    }
-
-    @channels[k].plane.fill(left, color[k])
-  }
+  for k in 0..@shape.channels { @channels[k].plane.fill(left, color[k]) }
 }
 
 inline fn RowCoder.put_run(

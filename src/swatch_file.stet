@@ -46,7 +46,6 @@ pub proof fn damage_is_refused(file: [u8], damaged: [u8], at: Int, byte: u8) {
 
   (start, end) = (signature.size, file.size - 4)
   if start <= at < end {
-    prove damaged[start..end] == file[start..end].with_item_at(at - start, byte)
     crc.crc32_shows_change(0, file[start..end], at - start, byte)
   }
 }

@@ -88,22 +88,10 @@ simd fn unfilter(filter: Filter, step: Int, above: [u8], edit row: [u8]) {
 
   match filter {
     :unchanged => {}
-    :left => for at in step..row.size {
-      invariant is_undone_to(at, old row, filter, step, above, row)
-
-      row[at] +%= row[at - step]
-    }
-    :above => for at in 0..row.size {
-      invariant is_undone_to(at, old row, filter, step, above, row)
-
-      row[at] +%= above[at]
-    }
+    :left => for at in step..row.size { row[at] +%= row[at - step] }
+    :above => for at in 0..row.size { row[at] +%= above[at] }
     :average => {
-      for at in 0..step {
-        invariant is_undone_to(at, old row, filter, step, above, row)
-
-        row[at] +%= above[at] / 2
-      }
+      for at in 0..step { row[at] +%= above[at] / 2 }
 
       for at in step..row.size {
         invariant is_undone_to(at, old row, filter, step, above, row)
@@ -112,11 +100,7 @@ simd fn unfilter(filter: Filter, step: Int, above: [u8], edit row: [u8]) {
       }
     }
     :paeth => {
-      for at in 0..step {
-        invariant is_undone_to(at, old row, filter, step, above, row)
-
-        row[at] +%= above[at]
-      }
+      for at in 0..step { row[at] +%= above[at] }
 
       for at in step..row.size {
         invariant is_undone_to(at, old row, filter, step, above, row)
@@ -142,19 +126,15 @@ pub fn unfilter_band(filtered: [u8], count: Side, row_size: RowSize, step: Int) 
   var rows = List<u8>(), above = List.filled(row_size, u8(0))
   rows.reserve(count * row_size)
   for y in 0..count {
-    invariant above.size == row_size and rows.size == y * row_size
     invariant above
       == if y == 0 { repeated_byte(0, row_size) } else { row_at(rows, row_size, y - 1) }
     invariant every done in 0..y {
       stores_line(filtered, rows, row_size, step, repeated_byte(0, row_size), done)
     }
 
-    invariant every done in 0..y { filtered[done * (row_size + 1)] < Filter.all.size }
-
     line = filtered[y * (row_size + 1)..(y + 1) * (row_size + 1)]
     var row = copy line[1..]
     unfilter(try Filter.all.get(line[0]), step, above, edit row)
-    prove line == row_at(filtered, row_size + 1, y)
     proof earlier_rows_stay(rows, row, y)
     rows.extend(row)
     above = row
@@ -176,7 +156,6 @@ pub fn filter_band(rows: [u8], count: Side, row_size: RowSize, step: Int) -> Lis
   out.reserve(count * (row_size + 1))
   zeros = List.filled(row_size, u8(0))
   for y in 0..count {
-    invariant out.size == y * (row_size + 1) and line.size == row_size + 1
     invariant every above: List<u8> {
       if above.size == row_size {
         every done in 0..y { stores_line(out, rows, row_size, step, above, done) }
@@ -190,9 +169,6 @@ pub fn filter_band(rows: [u8], count: Side, row_size: RowSize, step: Int) -> Lis
     row = rows[y * row_size..(y + 1) * row_size]
     paeth_row(step, above, row, edit line[1..])
     prove row == row_at(rows, row_size, y) and (y == 0 or above == row_at(rows, row_size, y - 1))
-    prove every other: List<u8> {
-      if y == 0 and other.size == row_size { stores_row(line[1..], :left, step, other, row) }
-    }
 
     proof earlier_rows_stay(out, line, y)
     out.extend(line)
@@ -206,15 +182,9 @@ simd fn paeth_row(step: Int, above: [u8], row: [u8], edit out: [u8]) {
   claim never panics
   claim stores_row(out, :paeth, step, above, row)
 
-  for at in 0..step {
-    invariant every done in 0..at { out[done] == stored_byte(:paeth, step, above, row, done) }
-
-    out[at] = row[at] -% above[at]
-  }
+  for at in 0..step { out[at] = row[at] -% above[at] }
 
   for at in step..row.size {
-    invariant every done in 0..at { out[done] == stored_byte(:paeth, step, above, row, done) }
-
     out[at] = row[at] -% paeth(row[at - step], above[at], above[at - step])
   }
 }

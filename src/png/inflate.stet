@@ -33,17 +33,9 @@ fn Code.new(lengths: [u8]) -> Code {
   size = 1 << Int(lengths.max() else 0)
   var entries = List.filled(size, u16(0))
   for symbol, length in lengths {
-    invariant every entry in entries {
-      entry == 0 or (entry % 16 > 0 and entry / 16 < lengths.size)
-    }
-
     if length == 0 { continue }
     var at = Int(codes[symbol])
     while at < size {
-      invariant every entry in entries {
-        entry == 0 or (entry % 16 > 0 and entry / 16 < lengths.size)
-      }
-
       entries[at] = u16(16 * symbol + Int(length))
       at += 1 << Int(length)
     }
@@ -117,7 +109,6 @@ pub fn inflate(input: [u8], size: Size) -> List<u8> {
 
   var out = List.filled(size, u8(0)), filled = 0, bits = Bits { input, next: 2 }
   loop {
-    invariant 0 <= filled <= out.size and out.size == size
     decreases bits.left()
 
     bits.refill()
@@ -173,8 +164,6 @@ fn read_codes(edit bits: Bits) -> Codes {
   total = literal_count + bits.number(5) + 1
   var length_lengths = [u8(0); 19]
   for symbol in length_order[..bits.number(4) + 4] {
-    invariant length_lengths.all(length => length <= 7) and bits.left() <= (old bits).left()
-
     bits.refill()
     length_lengths[symbol] = u8(bits.number(3))
   }
@@ -210,7 +199,6 @@ fn expand(edit bits: Bits, codes: Codes, edit out: [u8], start: Int) -> Int {
 
   var at = start
   loop {
-    invariant 0 <= at <= out.size and bits.left() <= (old bits).left()
     decreases bits.left()
 
     bits.refill()

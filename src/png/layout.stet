@@ -48,11 +48,6 @@ pub proof fn one_more_chunk(chunks: [u8], next: [u8], tag: [u8], contents: [u8],
   claim scale_in(chunks + next, earlier) == scale_after(tag, contents, scale_in(chunks, earlier))
 
   if chunks.be32(0) is some(size) {
-    both = chunks + next
-    prove both.be32(0) == size
-      and both[4..8] == chunks[4..8]
-      and both[8..8 + size] == chunks[8..8 + size]
-    prove both[12 + size..] == chunks[12 + size..] + next
     one_more_chunk(
       chunks[12 + size..],
       next,

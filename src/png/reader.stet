@@ -52,7 +52,6 @@ pub fn read(file: [u8]) -> Scan fails Unreadable {
 
   body = file.strip_prefix(signature) else fail Unreadable.not_png
   chunks = read_chunks(body) catch cursor.Error(_) { fail Unreadable.damaged }
-  prove body == file[8..]
   stored = stored_samples(chunks.header, chunks.compressed)
   Scan { picture: expand(chunks, stored), details: chunks.details }
 }
@@ -191,9 +190,7 @@ fn scattered_samples(header: Header, compressed: [u8]) -> List<u8> {
 
   passes = if header.is_interlaced { adam7[..] } else { whole[..] }
   var size = 0
-  for done, pass in passes {
-    invariant 0 <= size <= done << 43
-
+  for pass in passes {
     if pass.extent(header) is some((count, row_size)) { size += count * (row_size + 1) }
   }
 
@@ -224,7 +221,6 @@ fn spread(header: Header, pass: Pass, row: [u8], edit out: [u8]) {
   channels = header.color_type.channels
   for column in 0..pass.columns(header) {
     x = pass.left + column * pass.x_step
-    prove x < header.width by { cases pass.x_step }
     for channel in 0..channels {
       bit = (column * channels + channel) * header.depth
       out[x * channels + channel] = (row[bit / 8] <<% (bit % 8)) >> (8 - header.depth)

@@ -47,8 +47,6 @@ proof fn next_word(input: [u8], at: Int) {
   claim if at >= 0 and at % 4 == 0 and input.size % 4 == 0 {
     leading(input, at + 4) == (leading(input, at) << 32) + (input.be32(at) else 0)
   }
-
-  unfold leading(input, at + 4) 4
 }
 
 proof fn whole_input(input: [u8], size: Int) {
@@ -77,16 +75,11 @@ proof fn one_more_word(bytes: [u8], next: u32) {
   claim pow256(bytes.size + 4) == pow256(bytes.size) << 32
 
   big_endian_join(bytes, big_endian_bytes(Int(next), 4))
-  unfold pow256(4) 5
-  unfold pow256(bytes.size + 4) 4
 }
 
 proof fn slots_fit(range: u64, bits: Bits, count: u64) {
   require range >= word, count <= 1 << bits
   claim range >> bits > 0 and (range >> bits) * count <= range
-
-  mul_monotonic(count, 1 << bits, range >> bits)
-  prove (1 << bits) * (range >> bits) <= range and range >> bits > 0 by { cases bits }
 }
 
 // ## Learning
@@ -101,6 +94,4 @@ spec fn nudged(chance: Int, is_upward: Bool, shift: Int) -> Int {
 proof fn nudging_keeps_order(low: Int, high: Int, low_rises: Bool, high_rises: Bool, shift: Int) {
   require 0 <= low <= high <= certain, high_rises or not low_rises, 0 <= shift <= 8
   claim 0 <= nudged(low, low_rises, shift) <= nudged(high, high_rises, shift) <= certain
-
-  cases shift
 }

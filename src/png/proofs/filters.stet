@@ -18,8 +18,6 @@ pub proof fn stores_one_picture(
 
   prove every y in 0..count { row_at(one, size, y) == row_at(other, size, y) } by {
     line = row_at(filtered, size + 1, y)
-    prove stores_line(filtered, one, size, step, above, y)
-      and stores_line(filtered, other, size, step, above, y)
     if line.first() is some(number) and Filter.all.get(number) is some(filter) {
       stores_one_row(
         line[1..],
@@ -34,7 +32,6 @@ pub proof fn stores_one_picture(
 
   prove every at in 0..one.size { one[at] == other[at] } by {
     y = at / size
-    prove 0 <= y < count and (y + 1) * size <= count * size
     prove row_at(one, size, y)[at % size] == one[at]
       and row_at(other, size, y)[at % size] == other[at]
   }
@@ -75,8 +72,6 @@ proof fn earlier_rows_stay(rows: [u8], next: [u8], count: Int) {
   require count >= 0, rows.size == count * next.size
   claim every y in 0..count {
     row_at(rows + next, next.size, y) == row_at(rows, next.size, y)
-  } by {
-    mul_monotonic(y + 1, count, next.size)
   }
 
   claim row_at(rows + next, next.size, count) == next
