@@ -99,7 +99,7 @@ pub fn Headers.get(edit self, edit decoder: Decoder) -> Block {
 // For claims: what `get` returns, and how it leaves its arguments.
 pub fn Headers.got(self, decoder: Decoder) -> (Block, Headers, Decoder)? {
   var headers = self, after = decoder
-  block = headers.get(edit after)
+  block = headers.get(edit after) catch _ { return none }
   (block, headers, after)
 }
 

@@ -125,7 +125,7 @@ pub fn RowCoder.got_row(
   proved require if expected is some(row) { row.size == @shape.row_size() }
 
   var coder = self, after = decoder
-  row = coder.get_row(edit after, blocks, expected)
+  row = coder.get_row(edit after, blocks, expected) catch _ { return none }
   (row, coder, after)
 }
 
