@@ -11,13 +11,18 @@ fn skews_of(lattice: Lattice, along_across: F64, along_down: F64) -> (Int?, Int?
     u8(value.to_int_clamped(0, 255))
   })
 
-  layout = Layout { right: step(lattice, Vector.of(1, 0)), down: step(lattice, Vector.of(0, 1)) }
-  (level, upright) = skews(Picture { shape, samples }, layout, Vector.of(1, 1))
+  skews_in(Picture { shape, samples }, lattice)
+}
+
+fn skews_in(tile: Picture, lattice: Lattice) -> (Int?, Int?) {
+  pixel = lattice.times(1.0 / F64(tile.shape.width))
+  layout = Layout { right: step(pixel, Vector.of(1, 0)), down: step(pixel, Vector.of(0, 1)) }
+  (level, upright) = skews(tile, layout, Vector.of(1, 1))
   ((1800.0 * level / pi).round().to_int(), (1800.0 * upright / pi).round().to_int())
 }
 
 fn step(lattice: Lattice, move: Vector) -> Step {
-  Vector { x, y } = lattice.repeats_in(move).times(F64(16 << place_bits))
+  Vector { x, y } = lattice.repeats_in(move).times(F64(1 << place_bits))
   Step {
     across: i32(x.to_int_clamped(-99_999, 999_999)),
     down: i32(y.to_int_clamped(-99_999, 999_999)),
@@ -45,4 +50,26 @@ test "a check that was pulled out of square is straightened both ways" {
 test "a check on the bias, and a tilted pattern with no lines, are left as they are" {
   expect skews_of(turned(30.0, 30.0), 40.0, 40.0) == (some(0), some(0))
   expect skews_of(turned(8.0, 8.0), 0.0, 0.0) == (some(0), some(0))
+}
+
+// The skews of a print with an upright oval in each repeat, which lies turned by some degrees.
+fn skews_of_ovals(design: Lattice, radii: Vector, degrees: F64) -> (Int?, Int?) {
+  samples = List.filled_by(64 * 64, at => {
+    (s, t) = (F64(at % 64 - 32) / 64.0, F64(at / 64 - 32) / 64.0)
+    Vector { x, y } = design.across.times(s).plus(design.down.times(t))
+    if (x / radii.x).hypot(y / radii.y) < 1.0 { u8(200) } else { 60 }
+  })
+
+  lattice = Lattice { across: rotated(design.across, degrees), down: rotated(design.down, degrees) }
+  skews_in(Picture { shape: Shape { width: 64, height: 64, channels: 1 }, samples }, lattice)
+}
+
+fn rotated(move: Vector, degrees: F64) -> Vector {
+  (cos, sin) = (degrees.to_radians().cos(), degrees.to_radians().sin())
+  Vector { x: cos * move.x - sin * move.y, y: sin * move.x + cos * move.y }
+}
+
+test "a half-drop print that lies straight isn't turned" {
+  half_drop = Lattice { across: Vector.of(90, 12), down: Vector.of(0, 24) }
+  expect skews_of_ovals(half_drop, Vector.of(25, 4), 0.0) == (some(0), some(0))
 }
