@@ -73,3 +73,20 @@ test "a half-drop print that lies straight isn't turned" {
   half_drop = Lattice { across: Vector.of(90, 12), down: Vector.of(0, 24) }
   expect skews_of_ovals(half_drop, Vector.of(25, 4), 0.0) == (some(0), some(0))
 }
+
+// A drop of under 3 degrees can't be told from cloth that was pulled out of square.
+test "a print with any drop is turned by just as much as it lay askew" {
+  (parts, lean, degrees) = (each(2, 3, 4), each(-9.0, -4.0, 5.0, 7.0, 15.0), each(-8, 0, 3))
+  drop = 90.0 * lean.to_radians().tan()
+  spacing = F64(parts) * drop.abs()
+  radii = Vector { x: each(6.0, 30.0), y: each(0.1, 0.4) * spacing }
+  (design, oval) = each(
+    (Lattice { across: Vector { x: 90.0, y: drop }, down: Vector { y: spacing } }, radii),
+    (
+      Lattice { across: Vector { x: spacing }, down: Vector { x: drop, y: 90.0 } },
+      Vector { x: radii.y, y: radii.x },
+    ),
+  )
+
+  expect skews_of_ovals(design, oval, F64(degrees)) == (some(10 * degrees), some(10 * degrees))
+}
