@@ -74,19 +74,23 @@ test "a half-drop print that lies straight isn't turned" {
   expect skews_of_ovals(half_drop, Vector.of(25, 4), 0.0) == (some(0), some(0))
 }
 
-// A drop of under 3 degrees can't be told from cloth that was pulled out of square.
 test "a print with any drop is turned by just as much as it lay askew" {
-  (parts, lean, degrees) = (each(2, 3, 4), each(-9.0, -4.0, 5.0, 7.0, 15.0), each(-8, 0, 3))
+  (parts, lean, degrees) = (each(2, 3, 4), each(-18.0, -9.0, -4.0, 5.0, 7.0, 15.0), each(-8, 0, 3))
   drop = 90.0 * lean.to_radians().tan()
   spacing = F64(parts) * drop.abs()
   radii = Vector { x: each(6.0, 30.0), y: each(0.1, 0.4) * spacing }
-  (design, oval) = each(
-    (Lattice { across: Vector { x: 90.0, y: drop }, down: Vector { y: spacing } }, radii),
-    (
-      Lattice { across: Vector { x: spacing }, down: Vector { x: drop, y: 90.0 } },
-      Vector { x: radii.y, y: radii.x },
-    ),
-  )
+  (along_drop, along_columns) = if each(true, false) {
+    design = Lattice { across: Vector { x: 90.0, y: drop }, down: Vector { y: spacing } }
+    skews_of_ovals(design, radii, F64(degrees))
+  } else {
+    design = Lattice { across: Vector { x: spacing }, down: Vector { x: drop, y: 90.0 } }
+    (level, upright) = skews_of_ovals(design, Vector { x: radii.y, y: radii.x }, F64(degrees))
+    (upright, level)
+  }
 
-  expect skews_of_ovals(design, oval, F64(degrees)) == (some(10 * degrees), some(10 * degrees))
+  // A row of motifs that's within about 3 degrees of square passes for a thread that was pulled.
+  has_near_row = lean.abs() / F64(parts - 1) < 3.5
+  expect along_columns == 10 * degrees
+  expect along_drop is some(tenths)
+    and (tenths - 10 * degrees).abs() <= if has_near_row { 35 } else { 0 }
 }
