@@ -50,6 +50,16 @@ test "a design on whole pixels is copied exactly" {
   expect whole_pattern(Picture { shape, samples })?.tile == tile
 }
 
+test "a quarter drop isn't given a tile that's taller than the scan" {
+  set_time_limit(120s)
+  print = Cloth {
+    shape: Shape { width: 160, height: 80, channels: 1 },
+    lattice: Lattice { across: Vector.of(32, 0), down: Vector.of(8, 24) },
+  }
+
+  expect area_chosen(print.picture()) is some(760..=776)
+}
+
 test "a larger repeat that has taken in a margin isn't preferred" {
   // The last three squares are margin. The larger repeat matches them, at the cost of two of cloth.
   smaller: [F32] = [0.1, 0.1, 0.1, 0.1, 20.0, 20.0, 20.0]
