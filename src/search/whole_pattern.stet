@@ -154,7 +154,15 @@ fn Trial.of(attempt: Attempt, cloth: Pyramid, fit: Fit) -> Trial? {
 
 // A design that repeats on whole pixels can be copied exactly.
 fn on_whole_pixels(cloth: Pyramid, followed: Trial) -> Trial? {
-  exact = try Trial.of(followed.attempt, cloth, try exact_fit(cloth.level(0), followed.lattice))
+  picture = cloth.level(0)
+  fit = try exact_fit(picture, followed.lattice)
+
+  // An upright tile holds several repeats of a design with a drop. If the scan has few such tiles,
+  // that would keep a flaw, or be blank where the scan ends, and still match the scan.
+  upright = fit.tile.lattice
+  is_larger = upright.area() > 1.5 * followed.lattice.area()
+  if is_larger and not upright.fits(picture.shape, repeats_to_outvote) { return none }
+  exact = try Trial.of(followed.attempt, cloth, fit)
   is_as_good = exact.misses.is_whole and exact.error <= followed.error + 0.001
   if is_as_good and exact.lattice.area() < 4.5 * followed.lattice.area() { exact } else { none }
 }
