@@ -55,3 +55,46 @@ test "finds a faint overcheck as well as the bold weave under it" {
     lattice => is_near(lattice, Lattice { across: Vector.of(48, 0), down: Vector.of(0, 48) }, 0.5)
   )
 }
+
+// A peak at every shift, as even cloth has, with the shortest first.
+fn crowded_peaks(reach: Int, score: fn(Vector) -> F64) -> List<Peak> {
+  List
+    .filled_by(2 * reach * reach, at => Vector.of(at % (2 * reach) - reach, at / (2 * reach)))
+    .filter(shift => shift.length() >= shortest_repeat)
+    .sorted_by(shift => shift.length())
+    .map(shift => Peak { shift, score: score(shift) })
+}
+
+type Scores = tied | rising | falling | ridged | scattered
+
+fn Scores.at(self, shift: Vector) -> F64 {
+  match self {
+    :tied => 1.0
+    :rising => shift.length()
+    :falling => -shift.length()
+    :ridged => shift.x.cos()
+    :scattered => (1000.0 * shift.x + shift.y * shift.y).sin()
+  }
+}
+
+test "a whole window of peaks is sifted quickly, however they score" {
+  set_time_limit(60s)
+  scores = each(Scores.all)
+  expect 1 <= commanding(crowded_peaks(384, shift => scores.at(shift))).size < 500
+}
+
+test "a peak is kept just if it's the first of the highest for a good way around" {
+  scores = each(Scores.all)
+  all = crowded_peaks(24, shift => scores.at(shift))
+  kept = commanding(all)
+  for at, peak in all {
+    is_beaten = any place, other in all {
+      (other.score > peak.score or (other.score == peak.score and place < at))
+        and [other.shift, other.shift.times(-1.0)].any(shift => {
+          shift.minus(peak.shift).length() < 0.4 * peak.shift.length()
+        })
+    }
+
+    expect kept.has(peak) != is_beaten
+  }
+}
