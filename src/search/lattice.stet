@@ -150,17 +150,24 @@ pub fn commanding_candidates(correlations: [Correlation], shape: Shape) -> List<
 // has a peak every few pixels, but most are beside a higher one, and a pattern's isn't.
 fn commanding(all_peaks: [Peak]) -> List<Peak> {
   by_score = all_peaks.sorted_by(peak => -peak.score)
-  var kept = List<Peak>()
-  for at, peak in by_score {
-    reach = 0.4 * peak.shift.length()
-    is_below = by_score[..at].any(higher => {
-      min(higher.shift.minus(peak.shift).length(), higher.shift.plus(peak.shift).length()) < reach
-    })
 
-    if not is_below { kept.push(peak) }
+  // Even cloth has a peak at every shift, which is too many to compare in pairs. The landmarks are
+  // far apart, so there are few of them, and they settle all the others.
+  var kept = List<Peak>(), landmarks = List<Peak>()
+  for at, peak in by_score {
+    if peak.is_near_any(landmarks) { continue }
+    landmarks.push(peak)
+    if not peak.is_near_any(by_score[..at]) { kept.push(peak) }
   }
 
   kept.sorted_by(peak => peak.shift.length())
+}
+
+fn Peak.is_near_any(self, others: [Peak]) -> Bool {
+  reach = 0.4 * @shift.length()
+  others.any(other => {
+    min(other.shift.minus(@shift).length(), other.shift.plus(@shift).length()) < reach
+  })
 }
 
 fn is_short(lattice: Lattice) -> Bool {
