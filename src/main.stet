@@ -1,6 +1,7 @@
 // The command line. This is the only module that touches files.
 import cli
 import io
+import sockets
 import ./bands
 import ./damage { Damage }
 import ./distance { Distance }
@@ -50,6 +51,10 @@ type WouldOverwrite {}
 claim never uses files except [files.read, io.save, io.save_with]
 claim before io.save(path, _, _) { is_apart_from_inputs(path) }
 claim before io.save_with(path, _, _) { is_apart_from_inputs(path) }
+
+// No save is begun where Ctrl-C would end the program before it could remove the unfinished file.
+claim before io.save(_, _, _) inside sockets.until_signal { true }
+claim before io.save_with(_, _, _) inside sockets.until_signal { true }
 
 spec fn is_apart_from_inputs(output: Path) -> Bool {
   every io.read(input, _) returned _ { io.is_same_file(input, output) returned false }
