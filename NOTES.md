@@ -38,4 +38,6 @@
 - A length has no seams inside it, but its own opposite edges don't match.
 - If a scan records no physical scale, its restored swatch has none, and a length's sizes have to be
   in px.
+- Ctrl-C, SIGTERM and SIGHUP remove an unfinished output. SIGKILL or a power cut may leave it as a
+  hidden file, until that output is next saved.
 - An output replaces any file of that name, unless that's the input.

@@ -2,6 +2,7 @@
 import cli
 import io
 import sockets
+import tasks
 import ./bands
 import ./damage { Damage }
 import ./distance { Distance }
@@ -70,7 +71,7 @@ fn encode(input: Path, output: Path, limit: Limit) {
 
   refuse_same_file(input, output)
   file = swatch.encode(reader.read(io.read(input)), limit)
-  io.save(output, file)
+  cancel_on_signal(() => io.save(output, file))
   print_summary(file)
 }
 
@@ -88,7 +89,7 @@ fn restore(input: Path, output: Path, allowed: Megapixels) {
   refuse_same_file(input, output)
   contents = read_swatch(input, allowed)
   (picture, details) = (swatch.picture_of(contents), contents.details)
-  io.save_with(output, add => {
+  save_pieces(output, add => {
     writer.write(picture.shape, details, (top, bottom) => copy picture.rows(top, bottom), add)
   })
 }
@@ -111,13 +112,28 @@ fn make_length(input: Path, output: Path, options: Length) {
   request = Request { length: options.length, width: options.width, dpi: options.dpi }
   planned = preview.plan(read_swatch(input, options.max_megapixels), request)
   loom = Loom.new(planned.repeat, planned.shape)
-  io.save_with(output, add => {
+  save_pieces(output, add => {
     writer.write(planned.shape, planned.details, (top, bottom) => loom.rows(top, bottom), add)
   })
 
   if planned.is_mirrored {
     io.print_error("swatch: this cloth has no repeat, so the length mirrors the whole swatch")
   }
+}
+
+fn save_pieces(output: Path, fill: fn(fn([u8]) fails io.Error) fails io.Error) {
+  cancel_on_signal(() => io.save_with(output, add => fill(piece => {
+    // A signal is only noticed at a wait, and adding a piece isn't one.
+    if not tasks.yield_now() { fail io.error(output, :canceled) }
+    add(piece)
+  })))
+}
+
+// A save that's canceled removes its unfinished file. At any other time a signal ends the program
+// at once, since the search never waits and so wouldn't notice a cancel.
+fn cancel_on_signal(save: fn() fails io.Error) {
+  (_, received) = sockets.until_signal([:int, :term, :hup], 5s, save)
+  if received is some(signal) { Signals.exit_with_signal(signal) }
 }
 
 fn read_swatch(input: Path, allowed: Megapixels) -> Contents {
