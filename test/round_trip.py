@@ -39,3 +39,8 @@ for limit, most_bytes in [(0, 300_000), (4, 40_000)]:
 run("length", "scan.swatch", "length.png", "--length", "2m", "--width", "50cm", "--dpi", "20")
 assert plain_png.size_and_scale("length.png") == ((394, 1574), (787, 787))
 assert len(plain_png.read_rows("length.png")) == 1574
+
+# An output that can't be saved whole is refused. On standard output, encode's summary would join it.
+for command in ["encode scan.png", "restore scan.swatch", "length --length 9px scan.swatch"]:
+    piped = subprocess.run([os.environ["PROGRAM"], *command.split(), "/dev/stdout"], capture_output=True)
+    assert (piped.returncode, piped.stdout) == (2, b""), f"{command} wrote to a pipe"
