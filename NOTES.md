@@ -40,4 +40,5 @@
   in px.
 - Ctrl-C, SIGTERM and SIGHUP remove an unfinished output. SIGKILL or a power cut may leave it as a
   hidden file, until that output is next saved.
-- An output replaces any file of that name, unless that's the input.
+- An output replaces any file of that name, unless that's the input. It can't be a pipe or a device,
+  apart from /dev/null.
