@@ -1,7 +1,8 @@
-import ./cloth { noise, paint }
+import ./cloth { Cloth, noise, paint }
 import ./distance { Distance }
-import ./picture { Scale }
+import ./picture { Scale, Scan }
 import ./repeat { Loom }
+import ./search/lattice { Lattice }
 import ./sheet { Dpi }
 import ./swatch_file { unpack }
 
@@ -63,4 +64,20 @@ test "a file with any scale gives a length at any resolution, or is refused" (
   }
 
   expect Loom.new(made.repeat, made.shape).rows(0, 5).size == 5 * 5 * 3
+}
+
+// Cloth that lay 3 degrees askew, on a scanner whose pixels are half as tall as they're wide.
+fn oblong_plan(scale: Scale) -> Preview {
+  cloth = Cloth {
+    shape: Shape { width: 110, height: 130, channels: 1 },
+    lattice: Lattice { across: Vector { x: 19.97, y: 2.09 }, down: Vector { x: -0.84, y: 31.96 } },
+  }
+
+  file = swatch.encode(Scan { picture: cloth.picture(), details: Details { scale } }, 2)
+  planned(file, "5px")
+}
+
+test "a length is straight when the scan only records the proportions of its pixels" {
+  repeat = oblong_plan(Scale { across: 1, down: 2, is_metric: false }).repeat
+  expect repeat.layout.right.down == 0 and repeat.layout.down.across == 0
 }
