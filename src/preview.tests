@@ -81,3 +81,8 @@ test "a length is straight when the scan only records the proportions of its pix
   repeat = oblong_plan(Scale { across: 1, down: 2, is_metric: false }).repeat
   expect repeat.layout.right.down == 0 and repeat.layout.down.across == 0
 }
+
+test "a length is laid out the same whether or not the scale is physical" {
+  scale = Scale { across: each(1, 2, 3), down: each(1, 2, 4), is_metric: true }
+  expect oblong_plan(Scale { ..scale, is_metric: false }).repeat == oblong_plan(scale).repeat
+}
