@@ -37,8 +37,12 @@ fn source_of(take scan: Picture) -> (Repeat, Bool) {
   if pattern is some(repeat) { (repeat, false) } else { (mirrored(cloth), true) }
 }
 
-// With no scale, the length's pixels are the scan's.
+// With no physical scale, the length's pixels are the scan's, but their proportions still say which
+// lines are square.
 fn resolution(scale: Scale?) -> Vector {
-  (x, y) = scale?.pixels_per_meter() else (1.0, 1.0)
-  Vector { x, y }
+  if scale is some(Scale { across, down, .. }) and across > 0 and down > 0 {
+    Vector.of(across, down)
+  } else {
+    Vector.of(1, 1)
+  }
 }
