@@ -1,13 +1,23 @@
 # Notes
 
 ## Open questions
+- Irregular stripes on a scan of up to 640 pixels can get a made-up repeat with no message, which
+  breaks rule 5. That was 6 of 200 tries. Not doubling the slack in the smallest copy, in
+  search/misses, leaves 1. But it mirrors 8 of 100 checks that are out of step with their weave, where
+  now it's 2, and test/lengths.py has one of them. Is that the better side to err on?
 - A well-formed file of a few kilobytes can stand for terabytes of plain cloth, so only a limit on size
   can stop a forged one. Is 150 megapixels the right default? A larger file, even one that's already
-  made, restores as before, but needs `--max-megapixels`.
+  made, restores as before, but needs `--max-megapixels`. Within that limit, `length` can still take
+  14 GB. Should it have a lower limit of its own?
 - Cloth that lies more than 10 degrees askew keeps its lean in a length, with no message, since a
   pattern may be on the bias by design. Should it be straightened at any angle?
 - Two long flaws can't be told from an overcheck that shows only once, so that cloth is mirrored. Is
   that the right side to err on?
+- An opaque scan that has an alpha channel may come back faintly see-through, since alpha only meets
+  the limit. At the default, a length's was as low as 249. Should alpha be kept exactly?
+- Does a "seamless length" have to tile with itself? That would take a whole number of repeats, and
+  so not the size that was asked for.
+- The scale is only read from pHYs. Should one in sCAL or in Exif data be kept too?
 
 ## Rules that must always hold
 1. No pixel that my customer sees is further from my scan than the limit I chose, flaws included.
@@ -34,6 +44,7 @@
   an overcheck of two threads.
 - The restored swatch keeps any lid. A mirrored length leaves it out, unless it's like the cloth's
   own ground.
+- A mirrored length uses only the first 524,288 pixels of a side.
 - A length's default width is the whole swatch's, with any lid.
 - A length has no seams inside it, but its own opposite edges don't match.
 - If a scan records no physical scale, its restored swatch has none, and a length's sizes have to be
