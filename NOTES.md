@@ -5,19 +5,8 @@
   breaks rule 5. That was 6 of 200 tries. Not doubling the slack in the smallest copy, in
   search/misses, leaves 1. But it mirrors 8 of 100 checks that are out of step with their weave, where
   now it's 2, and test/lengths.py has one of them. Is that the better side to err on?
-- A well-formed file of a few kilobytes can stand for terabytes of plain cloth, so only a limit on size
-  can stop a forged one. Is 150 megapixels the right default? A larger file, even one that's already
-  made, restores as before, but needs `--max-megapixels`. Within that limit, `length` can still take
-  14 GB. Should it have a lower limit of its own?
-- Cloth that lies more than 10 degrees askew keeps its lean in a length, with no message, since a
-  pattern may be on the bias by design. Should it be straightened at any angle?
-- Two long flaws can't be told from an overcheck that shows only once, so that cloth is mirrored. Is
-  that the right side to err on?
 - An opaque scan that has an alpha channel may come back faintly see-through, since alpha only meets
   the limit. At the default, a length's was as low as 249. Should alpha be kept exactly?
-- Does a "seamless length" have to tile with itself? That would take a whole number of repeats, and
-  so not the size that was asked for.
-- The scale is only read from pHYs. Should one in sCAL or in Exif data be kept too?
 
 ## Rules that must always hold
 1. No pixel that my customer sees is further from my scan than the limit I chose, flaws included.
@@ -25,28 +14,32 @@
 3. Using the repeat never makes my file larger than direct block coding would.
 4. A damaged file is refused. It never shows my customer the wrong cloth.
 5. A length shows the whole pattern of my cloth, straight, seamless and true to size, or tells me that
-   it found no repeat.
+   it found no repeat. That's within the limits in README.md, under "What a length can find".
 6. A command never overwrites its input, or leaves half a file behind.
-7. Files that I've already made restore to the same pixels, and give the right lengths.
+7. Files that I've already made restore to the same pixels, and give the right lengths. One of over
+   150 megapixels needs `--max-megapixels`.
 
 ## Other rules
 - TIFF, and PNG with 16 bits a sample, are refused.
 - A picture or a length can be up to 1,048,576 pixels on a side. A scan has to fit in memory.
-- `--max-megapixels` counts the swatch's pixels and its stored tile's together. `encode` and `info`
-  have no such limit.
+- `--max-megapixels` is 150 by default, for `length` as for `restore`. It counts the swatch's pixels
+  and its stored tile's together. `encode` and `info` have no such limit.
 - A palette is restored as RGB, grays of under 8 bits as 8, and a transparent color as an alpha
   channel. Alpha meets the limit like any other channel.
 - Of a PNG's other chunks, only the scale and the color chunks (gAMA, cHRM, sRGB, iCCP and cICP) are
   kept. Comments, dates and Exif data are dropped.
+- The scale is read from pHYs alone, and never from sCAL or Exif data.
 - If the repeat and direct blocks tie, direct blocks are used.
 - `encode` can only use a repeat if the scan shows about two of it in each direction.
 - With three whole repeats each way, a length's spacing is within 2% of the cloth's, and it has even
   an overcheck of two threads.
+- Cloth that lies more than 10 degrees askew keeps its lean in a length, with no message.
+- Cloth with two long flaws is mirrored, with the message.
 - The restored swatch keeps any lid. A mirrored length leaves it out, unless it's like the cloth's
   own ground.
 - A mirrored length uses only the first 524,288 pixels of a side.
 - A length's default width is the whole swatch's, with any lid.
-- A length has no seams inside it, but its own opposite edges don't match.
+- A length has no seams inside it, but needn't tile with itself. Its size matters more.
 - If a scan records no physical scale, its restored swatch has none, and a length's sizes have to be
   in px.
 - Ctrl-C, SIGTERM and SIGHUP remove an unfinished output. SIGKILL or a power cut may leave it as a
