@@ -213,3 +213,35 @@ test "--max-megapixels says how large a swatch may be" with scenarios {
     expect run_command("{command} --max-megapixels 2") == malformed
   })
 }
+
+// Opaque cloth with an alpha channel, cut out on a clear ground that's `border` pixels wide.
+fn cut_out(border: Int) -> Picture {
+  shape = Shape { width: 128, height: 112, channels: 4 }
+  var picture = Cloth { shape, shadow: 0.1, noise: 2 }.picture()
+  for at in 0..shape.pixel_count() {
+    (x, y) = (at % shape.width, at / shape.width)
+    is_cloth = border <= x < shape.width - border and border <= y < shape.height - border
+    picture.samples[4 * at + 3] = 255
+    if not is_cloth { picture.samples[4 * at..4 * at + 4].fill(0) }
+  }
+
+  picture
+}
+
+test "solid cloth comes back solid, and a clear ground clear" with scenarios {
+  (border, options, limit) = each((0, " --limit 8", 8), (0, " --limit 12", 12), (16, "", 4))
+  picture = cut_out(border)
+  with_scan(Scan { ..small_scan(), picture }, () => {
+    expect run_command("encode scan.png a.swatch{options}").stdout.contains("a repeat of")
+    expect run_command("restore a.swatch a.png") == CommandResult {}
+    restored = reader.read(saved("a.png")).picture
+    expect restored.shape == picture.shape
+    for at, sample in picture.samples {
+      expect (Int(restored.samples[at]) - Int(sample)).abs() <= if at % 4 == 3 { 0 } else { limit }
+    }
+
+    expect run_command("length a.swatch b.png --length 600px") == CommandResult {}
+    length = reader.read(saved("b.png")).picture
+    expect length.shape.channels == 4 and length.samples.chunks(4).all(pixel => pixel[3] == 255)
+  })
+}
