@@ -1,5 +1,6 @@
 import ./cloth { Cloth, noise, paint }
 import ./distance { Distance }
+import ./limit { Limit }
 import ./picture { Scale, Scan }
 import ./repeat { Loom }
 import ./search/lattice { Lattice }
@@ -85,4 +86,24 @@ test "a length is straight when the scan only records the proportions of its pix
 test "a length is laid out the same whether or not the scale is physical" {
   scale = Scale { across: each(1, 2, 3), down: each(1, 2, 4), is_metric: true }
   expect oblong_plan(Scale { ..scale, is_metric: false }).repeat == oblong_plan(scale).repeat
+}
+
+test "a length of opaque cloth is opaque" (
+  is_gray: Bool,
+  limit: Limit,
+  roughness: u8,
+  mark: (u8, u8),
+  is_coarser: Bool,
+) {
+  set_time_limit(120s)
+  shape = Shape { width: 80, height: 64, channels: if is_gray { 2 } else { 4 } }
+  var picture = Cloth { shape, stretch: 1.0, shadow: 0.3, noise: roughness / 4 }.picture()
+  paint(edit picture, 0, 30, 1 + mark.0 % 80, 1 + mark.1 % 30, mark.1)
+  for at in 1..=shape.pixel_count() { picture.samples[at * shape.channels - 1] = 255 }
+  details = Details { scale: Scale { across: 11811, down: 11811, is_metric: true } }
+  side = Distance.read("50px") else panic("it's a distance")
+  request = Request { length: side, width: side, dpi: if is_coarser { 130 } else { 300 } }
+  made = plan(unpack(swatch.encode(Scan { picture, details }, limit)), request)
+  pixels = Loom.new(made.repeat, made.shape).rows(0, 50)
+  expect pixels.chunks(shape.channels).all(pixel => pixel.last() == 255)
 }

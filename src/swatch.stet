@@ -2,6 +2,7 @@
 import ./bands
 import ./coded_repeat { CodedRepeat }
 import ./limit { Limit, is_within, meets_limit }
+import ./page { looks_within }
 import ./picture { Picture, Scan }
 import ./repeat { Loom }
 import ./search/search { best_repeat }
@@ -10,6 +11,9 @@ import ./swatch_file { Contents, pack, unpack }
 pub fn encode(scan: Scan, limit: Limit) -> List<u8> {
   // The search for a small file can't spoil the result, whatever repeat it finds.
   claim restores(result, scan, limit)
+
+  // Whatever page it's shown on, no pixel looks further from the scan's than the limit.
+  claim restore(result) returns restored and looks_within(restored.picture, scan.picture, limit)
 
   // The file is the directly coded one, unless it's smaller than that.
   claim result == file_with(scan, none, limit) or result.size < file_with(scan, none, limit).size

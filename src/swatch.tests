@@ -12,12 +12,15 @@ fn expect_restored(file: [u8], scan: Scan, limit: Limit) {
   restored = restore(file)
   expect restored.details == scan.details
   expect restored.picture.shape == scan.picture.shape
+  channels = scan.picture.shape.channels
   for at, sample in scan.picture.samples {
-    expect (Int(restored.picture.samples[at]) - Int(sample)).abs() <= limit
+    is_alpha = (at % channels, channels) is (1, 2) | (3, 4)
+    expect (Int(restored.picture.samples[at]) - Int(sample)).abs()
+      <= if is_alpha { 0 } else { limit }
   }
 }
 
-test "any scan is restored to within the limit, with its size and scale" (
+test "any scan is restored to within the limit, with its transparency, size and scale" (
   width: SmallSide,
   height: SmallSide,
   channels: Channels,

@@ -61,6 +61,15 @@ def check(kind, depth, is_interlaced, has_transparency, compression, size):
             color, alpha = bytes(sample * 255 // top for sample in pixel), 0 if pixel == key else 255
         return color + bytes([alpha] * has_transparency)
 
+    # At any limit, transparency is exact.
+    if has_transparency or kind in (GRAY_ALPHA, RGB_ALPHA):
+        run("encode", "scan.png", "scan.swatch", "--limit", str(rng.choice([1, 4, 8, 100, 255])))
+        run("restore", "scan.swatch", "restored.png")
+        step = len(shown(key))
+        restored = [list(row[step - 1::step]) for row in plain_png.read_rows("restored.png")]
+        if restored != [[shown(pixel)[-1] for pixel in line] for line in pixels]:
+            return False
+
     run("encode", "scan.png", "scan.swatch", "--limit", "0")
     run("restore", "scan.swatch", "restored.png")
     found = plain_png.chunks("restored.png")
