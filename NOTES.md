@@ -5,11 +5,10 @@
   breaks rule 5. That was 6 of 200 tries. Not doubling the slack in the smallest copy, in
   search/misses, leaves 1. But it mirrors 8 of 100 checks that are out of step with their weave, where
   now it's 2, and test/lengths.py has one of them. Is that the better side to err on?
-- An opaque scan that has an alpha channel may come back faintly see-through, since alpha only meets
-  the limit. At the default, a length's was as low as 249. Should alpha be kept exactly?
 
 ## Rules that must always hold
-1. No pixel that my customer sees is further from my scan than the limit I chose, flaws included.
+1. No pixel that my customer sees is further from my scan than the limit I chose, flaws included,
+   whatever page it's shown on, because transparency is exact.
 2. The restored swatch has my scan's width, height and physical scale, exactly.
 3. Using the repeat never makes my file larger than direct block coding would.
 4. A damaged file is refused. It never shows my customer the wrong cloth.
@@ -25,7 +24,11 @@
 - `--max-megapixels` is 150 by default, for `length` as for `restore`. It counts the swatch's pixels
   and its stored tile's together. `encode` and `info` have no such limit.
 - A palette is restored as RGB, grays of under 8 bits as 8, and a transparent color as an alpha
-  channel. Alpha meets the limit like any other channel.
+  channel.
+- A length of a wholly opaque scan is wholly opaque.
+- A file from before alpha was kept exactly restores as it always did, alpha and all. So it and its
+  lengths may be faintly see-through, until the scan is encoded again.
+- Releases from before then refuse a new file that has alpha, as malformed. They open any other.
 - Of a PNG's other chunks, only the scale and the color chunks (gAMA, cHRM, sRGB, iCCP and cICP) are
   kept. Comments, dates and Exif data are dropped.
 - The scale is read from pHYs alone, and never from sCAL or Exif data.

@@ -5,7 +5,7 @@ part proofs/bands
 import parallel
 import ./blocks
 import ./damage { Damage }
-import ./limit { Limit, meets_limit }
+import ./limit { Limits, meets_limits }
 import ./picture { Picture, Shape }
 import ./repeat { Loom }
 
@@ -23,46 +23,51 @@ fn draws(loom: Loom?, shape: Shape) -> Bool {
   if loom is some(drawing) { drawing.shape == shape } else { true }
 }
 
-pub fn encode(picture: Picture, loom: Loom?, limit: Limit) -> List<List<u8>> {
+pub fn encode(picture: Picture, loom: Loom?, limits: Limits) -> List<List<u8>> {
   require draws(loom, picture.shape)
   claim never panics
   claim terminates
-  claim decode(picture.shape, result, loom, limit) returns restored
-    and meets_limit(restored.samples, picture.samples, limit)
+  claim decode(picture.shape, result, loom, limits) returns restored
+    and meets_limits(restored.samples, picture.samples, picture.shape.channels, limits)
 
   bands =
-    parallel.filled_by(band_count(picture.shape), band => encode_band(picture, band, loom, limit))
-  proof bands_restore(picture, bands, loom, limit)
+    parallel.filled_by(band_count(picture.shape), band => encode_band(picture, band, loom, limits))
+  proof bands_restore(picture, bands, loom, limits)
   bands
 }
 
-fn encode_band(picture: Picture, band: Int, loom: Loom?, limit: Limit) -> List<u8> {
+fn encode_band(picture: Picture, band: Int, loom: Loom?, limits: Limits) -> List<u8> {
   require 0 <= band < band_count(picture.shape), draws(loom, picture.shape)
-  claim if decode_band(picture.shape, band, result, loom, limit) returns decoded {
+  claim if decode_band(picture.shape, band, result, loom, limits) returns decoded {
     decoded is some(restored)
-      and meets_limit(restored, band_of(picture.shape, picture.samples, band), limit)
+      and meets_limits(
+        restored,
+        band_of(picture.shape, picture.samples, band),
+        picture.shape.channels,
+        limits,
+      )
   }
 
   top = band * band_rows
   shape = band_shape(picture.shape, top)
   expected = loom?.rows(top, top + shape.height)
-  blocks.encode(shape, picture.rows(top, top + shape.height), expected, limit)
+  blocks.encode(shape, picture.rows(top, top + shape.height), expected, limits)
 }
 
-pub fn decode(shape: Shape, bands: [List<u8>], loom: Loom?, limit: Limit) -> Picture {
+pub fn decode(shape: Shape, bands: [List<u8>], loom: Loom?, limits: Limits) -> Picture {
   require draws(loom, shape)
   claim never panics
   claim terminates
   claim if bands.size == band_count(shape) {
-    every band, coded in bands { decode_band(shape, band, coded, loom, limit) returns _ }
+    every band, coded in bands { decode_band(shape, band, coded, loom, limits) returns _ }
   }
 
   claim succeeds
     == (bands.size == band_count(shape)
-      and every band, coded in bands { decode_band(shape, band, coded, loom, limit) is not none })
+      and every band, coded in bands { decode_band(shape, band, coded, loom, limits) is not none })
   claim if succeeds {
     result.shape == shape and every band, coded in bands {
-      decode_band(shape, band, coded, loom, limit) == band_of(shape, result.samples, band)
+      decode_band(shape, band, coded, loom, limits) == band_of(shape, result.samples, band)
     }
   }
 
@@ -71,14 +76,14 @@ pub fn decode(shape: Shape, bands: [List<u8>], loom: Loom?, limit: Limit) -> Pic
   band_size = band_rows * shape.row_size()
   parallel.each_index(bands.size, band => {
     invariant every done in 0..band {
-      if decode_band(shape, done, bands[done], loom, limit) is some(rows) {
+      if decode_band(shape, done, bands[done], loom, limits) is some(rows) {
         is_whole[done] and rows == band_of(shape, samples, done)
       } else {
         not is_whole[done]
       }
     }
 
-    restored = decode_band(shape, band, bands[band], loom, limit)
+    restored = decode_band(shape, band, bands[band], loom, limits)
     is_whole[band] = restored is not none
     if restored is some(rows) { samples.chunk_up_to(band, band_size).copy_from(rows) }
   })
@@ -88,7 +93,7 @@ pub fn decode(shape: Shape, bands: [List<u8>], loom: Loom?, limit: Limit) -> Pic
 }
 
 // Returns none if the band is malformed.
-fn decode_band(shape: Shape, band: Int, coded: [u8], loom: Loom?, limit: Limit) -> List<u8>? {
+fn decode_band(shape: Shape, band: Int, coded: [u8], loom: Loom?, limits: Limits) -> List<u8>? {
   require 0 <= band < band_count(shape), draws(loom, shape)
   claim never panics
   claim terminates
@@ -96,7 +101,7 @@ fn decode_band(shape: Shape, band: Int, coded: [u8], loom: Loom?, limit: Limit) 
 
   top = band * band_rows
   part = band_shape(shape, top)
-  blocks.decode(part, coded, loom?.rows(top, top + part.height), limit) catch _ { return none }
+  blocks.decode(part, coded, loom?.rows(top, top + part.height), limits) catch _ { return none }
 }
 
 spec fn band_start(shape: Shape, band: Int) -> Int { band * (band_rows * shape.row_size()) }

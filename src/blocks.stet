@@ -11,7 +11,7 @@ part proofs/blocks
 import ./damage { Damage }
 import ./entropy { Decoder, Encoder }
 import ./headers { Block, Color, Headers, block_side }
-import ./limit { Limit, is_within, meets_limit }
+import ./limit { Limits, is_within, meets_limits }
 import ./picture { Shape, sample_at }
 import ./rows { RowCoder, suits }
 
@@ -31,39 +31,40 @@ fn fits(shape: Shape, expected: [u8]?) -> Bool {
   if expected is some(samples) { samples.size == shape.sample_count() } else { true }
 }
 
-pub simd fn encode(shape: Shape, scanned: [u8], expected: [u8]?, limit: Limit) -> List<u8> {
+pub simd fn encode(shape: Shape, scanned: [u8], expected: [u8]?, limits: Limits) -> List<u8> {
   require scanned.size == shape.sample_count(), fits(shape, expected)
   claim never panics
   claim terminates
 
   // The decoder accepts every band that this codes, and restores it to within the limit.
-  claim decode(shape, result, expected, limit) returns restored
-    and meets_limit(restored, scanned, limit)
+  claim decode(shape, result, expected, limits) returns restored
+    and meets_limits(restored, scanned, shape.channels, limits)
 
-  var encoder = Encoder.new(), headers = Headers.new(shape), coder = RowCoder.new(shape, limit)
+  var encoder = Encoder.new(), headers = Headers.new(shape), coder = RowCoder.new(shape, limits)
   var blocks = List<Block>()
   for y in 0..shape.height {
-    invariant coder.shape == shape and coder.limit == limit and headers.channels == shape.channels
+    invariant coder.shape == shape and coder.limits == limits and headers.channels == shape.channels
     invariant y % block_side == 0
-      or all_suit(blocks, y / block_side * block_side, shape, scanned, expected, limit)
+      or all_suit(blocks, y / block_side * block_side, shape, scanned, expected, limits)
 
     // Whatever these bytes go on to become, their decoder is in step so far.
     invariant every coded: List<u8> {
       if coded.size >= 4 and encoder.reader(coded[..coded.size - 4]) is some(now) {
-        decode.given(shape, coded, expected, limit).after(y).decoder == now
-          and decode.given(shape, coded, expected, limit).after(y).headers == headers
-          and decode.given(shape, coded, expected, limit).after(y).blocks == blocks
-          and identical(decode.given(shape, coded, expected, limit).after(y).coder, coder)
-          and meets_limit(
-            decode.given(shape, coded, expected, limit).after(y).restored,
+        decode.given(shape, coded, expected, limits).after(y).decoder == now
+          and decode.given(shape, coded, expected, limits).after(y).headers == headers
+          and decode.given(shape, coded, expected, limits).after(y).blocks == blocks
+          and identical(decode.given(shape, coded, expected, limits).after(y).coder, coder)
+          and meets_limits(
+            decode.given(shape, coded, expected, limits).after(y).restored,
             scanned[..y * shape.row_size()],
-            limit,
+            shape.channels,
+            limits,
           )
       }
     }
 
     if y % block_side == 0 {
-      blocks = put_blocks(edit encoder, edit headers, y, shape, scanned, expected, limit)
+      blocks = put_blocks(edit encoder, edit headers, y, shape, scanned, expected, limits)
     }
 
     coder.put_row(edit encoder, blocks, row_of(shape, scanned, y), expected_row(shape, expected, y))
@@ -76,7 +77,7 @@ pub simd fn encode(shape: Shape, scanned: [u8], expected: [u8]?, limit: Limit) -
 }
 
 // The samples grow as they're read, so that a false size can't claim memory by itself.
-pub simd fn decode(shape: Shape, coded: [u8], expected: [u8]?, limit: Limit) -> List<u8> {
+pub simd fn decode(shape: Shape, coded: [u8], expected: [u8]?, limits: Limits) -> List<u8> {
   require fits(shape, expected)
   claim never panics
   claim terminates
@@ -85,7 +86,7 @@ pub simd fn decode(shape: Shape, coded: [u8], expected: [u8]?, limit: Limit) -> 
   stream_size = coded.size - 4
   checksum = coded.le32(stream_size) else fail Damage.malformed
   var decoder = Decoder.new(coded[..stream_size])
-  var headers = Headers.new(shape), coder = RowCoder.new(shape, limit)
+  var headers = Headers.new(shape), coder = RowCoder.new(shape, limits)
   var blocks = List<Block>(), restored = List<u8>()
   for y in 0..shape.height {
     invariant y == 0 or blocks.size == shape.width.ceil_div(block_side)
@@ -110,14 +111,14 @@ inline fn put_blocks(
   shape: Shape,
   scanned: [u8],
   expected: [u8]?,
-  limit: Limit,
+  limits: Limits,
 ) -> List<Block> {
   proved require scanned.size == shape.sample_count(),
     fits(shape, expected),
     0 <= top < shape.height
   proved require headers.channels == shape.channels
   claim headers.channels == shape.channels
-    and all_suit(result, top, shape, scanned, expected, limit)
+    and all_suit(result, top, shape, scanned, expected, limits)
   claim every input: List<u8> {
     if encoder.reader(input) is some(after) {
       (old encoder).reader(input) is some(before)
@@ -131,7 +132,7 @@ inline fn put_blocks(
   for column in 0..shape.width.ceil_div(block_side) {
     invariant headers.channels == shape.channels and blocks.size == column
     invariant every at, block in blocks {
-      suits_area(block, at * block_side, top, shape, scanned, expected, limit)
+      suits_area(block, at * block_side, top, shape, scanned, expected, limits)
     }
 
     invariant every input: List<u8> {
@@ -149,7 +150,7 @@ inline fn put_blocks(
       }
     }
 
-    block = choose(shape, scanned, expected, column * block_side, top, headers.last.color, limit)
+    block = choose(shape, scanned, expected, column * block_side, top, headers.last.color, limits)
     headers.put(edit encoder, block)
     blocks.push(block)
   }
@@ -208,11 +209,11 @@ fn choose(
   left: Int,
   top: Int,
   last_color: Color,
-  limit: Limit,
+  limits: Limits,
 ) -> Block {
   proved require scanned.size == shape.sample_count(), fits(shape, expected)
   proved require 0 <= left < shape.width, 0 <= top < shape.height
-  claim suits_area(result, left, top, shape, scanned, expected, limit)
+  claim suits_area(result, left, top, shape, scanned, expected, limits)
   claim if result.kind is :clean | :patch { expected is not none }
   claim every channel in 0..4 {
     (result.kind is :flat and channel < shape.channels)
@@ -220,11 +221,11 @@ fn choose(
   }
 
   area = block_area(shape, left, top)
-  if expected is some(samples) and is_clean(shape, scanned, samples, area, limit) {
+  if expected is some(samples) and is_clean(shape, scanned, samples, area, limits) {
     return Block { kind: :clean, color: last_color }
   }
 
-  if flat_color(shape, scanned, area, last_color, limit) is some(color) {
+  if flat_color(shape, scanned, area, last_color, limits) is some(color) {
     return Block { kind: :flat, color }
   }
 
@@ -238,7 +239,7 @@ fn Area.row(self, shape: Shape, samples: [u8], y: Int) -> [u8] {
   row_of(shape, samples, y)[@left * shape.channels..@right * shape.channels]
 }
 
-fn is_clean(shape: Shape, scanned: [u8], expected: [u8], area: Area, limit: Limit) -> Bool {
+fn is_clean(shape: Shape, scanned: [u8], expected: [u8], area: Area, limits: Limits) -> Bool {
   proved require scanned.size == shape.sample_count(),
     expected.size == shape.sample_count(),
     area.is_in(shape)
@@ -249,14 +250,14 @@ fn is_clean(shape: Shape, scanned: [u8], expected: [u8], area: Area, limit: Limi
           (
             sample_at(row_of(shape, expected, y), shape.channels, x, channel)
               - sample_at(row_of(shape, scanned, y), shape.channels, x, channel)
-          ).abs() <= limit
+          ).abs() <= limits.at(channel, shape.channels)
         }
       }
     }
   }
 
   every y in area.top..area.bottom {
-    is_within(area.row(shape, expected, y), area.row(shape, scanned, y), limit)
+    is_within(area.row(shape, expected, y), area.row(shape, scanned, y), shape.channels, limits)
   }
 }
 
@@ -291,11 +292,18 @@ simd fn does_repeat_help(shape: Shape, scanned: [u8], expected: [u8], area: Area
 }
 
 // Returns a color that meets the limit all over the area, as like the last one as it can be.
-fn flat_color(shape: Shape, scanned: [u8], area: Area, last_color: Color, limit: Limit) -> Color? {
+fn flat_color(
+  shape: Shape,
+  scanned: [u8],
+  area: Area,
+  last_color: Color,
+  limits: Limits,
+) -> Color? {
   proved require scanned.size == shape.sample_count(), area.is_in(shape)
   claim if result is some(color) {
     every channel in 0..4 {
       if channel < shape.channels {
+        limit = limits.at(channel, shape.channels)
         lies_between(shape, scanned, area, channel, color[channel] - limit, color[channel] + limit)
       } else {
         color[channel] == last_color[channel]
@@ -305,6 +313,7 @@ fn flat_color(shape: Shape, scanned: [u8], area: Area, last_color: Color, limit:
 
   var color = last_color
   for channel in 0..shape.channels {
+    limit = limits.at(channel, shape.channels)
     (darkest, lightest) = try narrow_range(shape, scanned, area, channel, 2 * limit)
 
     // Where there's a choice, the middle looks best, but the last color costs least.

@@ -2,7 +2,7 @@
 import ./bands
 import ./damage { Damage }
 import ./grid { CodedGrid }
-import ./limit { Limit }
+import ./limit { Limit, Limits, StoredLimits }
 import ./picture { Shape, Side }
 import ./repeat { Layout, Repeat, max_shading }
 import ./vector { Vector }
@@ -11,7 +11,7 @@ import ./vector { Vector }
 pub data CodedRepeat {
   tile_width: Side,
   tile_height: Side,
-  tile_limit: Limit,
+  tile_limit: StoredLimits,
   tile: List<List<u8>>,
   layout: Layout,
   warp: CodedGrid,
@@ -26,11 +26,12 @@ pub fn CodedRepeat.of(repeat: Repeat, tile_limit: Limit) -> CodedRepeat {
     if repeat.can_draw(shape) { result.decode(shape) succeeds }
   }
 
+  limits = Limits(tile_limit, repeat.tile.shape.channels)
   CodedRepeat {
     tile_width: repeat.tile.shape.width,
     tile_height: repeat.tile.shape.height,
-    tile_limit,
-    tile: bands.encode(repeat.tile, none, tile_limit),
+    tile_limit: limits.stored(),
+    tile: bands.encode(repeat.tile, none, limits),
     layout: repeat.layout,
     warp: repeat.warp.encode(),
     shading: repeat.shading.encode(),
@@ -47,7 +48,7 @@ pub fn CodedRepeat.decode(self, shape: Shape) -> Repeat {
   if not shading.values.all(value => 0 <= value <= max_shading) { fail Damage.malformed }
   tile_shape = Shape { width: @tile_width, height: @tile_height, channels: shape.channels }
   Repeat {
-    tile: bands.decode(tile_shape, @tile, none, @tile_limit),
+    tile: bands.decode(tile_shape, @tile, none, Limits.from_stored(@tile_limit)),
     layout: @layout,
     warp: @warp.decode(shape, 2),
     shading,

@@ -24,7 +24,7 @@ type Command =
   | info(swatch: cli.File)                             // describe a swatch file
 
 data Encode {
-  limit: Limit = 4,  // the largest error in any channel of any pixel, from 0 to 255
+  limit: Limit = 4,  // the largest error in any gray or color channel, from 0 to 255
 }
 
 data Restore {

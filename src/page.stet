@@ -1,4 +1,5 @@
 // What a customer sees of a picture on a page, which shows through wherever it isn't opaque.
+import ./limit { Limit, Limits, meets_limits }
 import ./picture { Picture }
 
 // The alpha of the pixel that a sample is in. It's the last of two or four channels.
@@ -22,5 +23,17 @@ pub spec fn looks_within(restored: Picture, scan: Picture, limit: Int) -> Bool {
     opacity(restored, at) == opacity(scan, at) and every page: u8 {
       (seen(restored, at, page) - seen(scan, at, page)).abs() <= 255 * limit
     }
+  }
+}
+
+pub proof fn limits_hold_on_any_page(scan: Picture, limit: Limit) {
+  claim every restored: Picture {
+    channels = scan.shape.channels
+    if restored.shape == scan.shape
+        and meets_limits(restored.samples, scan.samples, channels, Limits(limit, channels)) {
+      looks_within(restored, scan, limit)
+    }
+  } by {
+    cases scan.shape.channels
   }
 }

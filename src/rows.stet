@@ -9,7 +9,7 @@ import crc
 import ./damage { Damage }
 import ./entropy { Decoder, Encoder, Odds }
 import ./headers { Block, block_side }
-import ./limit { Correction, Limit, correction, meets_limit }
+import ./limit { Correction, Limit, Limits, correction, meets_limits }
 import ./picture { Channels, Shape, sample_at }
 import ./predictor { Basis, Earlier, Plane, Run }
 
@@ -21,19 +21,21 @@ type Channel { plane: Plane, odds: [LevelOdds; 2] }
 
 pub type RowCoder {
   pub readonly shape: Shape,
-  pub readonly limit: Limit,
+  pub readonly limits: Limits,
   pub readonly checksum: u32,  // This covers the restored samples of the finished rows.
   channels: List<Channel>,
 }
   claim @channels.size == @shape.channels
   claim every channel in @channels { channel.plane.width == @shape.width }
 
-pub fn RowCoder.new(shape: Shape, limit: Limit) -> RowCoder {
-  claim result.shape == shape and result.limit == limit
+pub fn RowCoder.new(shape: Shape, limits: Limits) -> RowCoder {
+  claim result.shape == shape and result.limits == limits
 
   channel = Channel { plane: Plane.new(shape.width), odds: [[Odds.new(); 16]; 2] }
-  RowCoder { shape, limit, checksum: 0, channels: List.filled(shape.channels, channel) }
+  RowCoder { shape, limits, checksum: 0, channels: List.filled(shape.channels, channel) }
 }
+
+inline fn RowCoder.limit(self, channel: Int) -> Limit { @limits.at(channel, @shape.channels) }
 
 pub spec fn is_near(restored: Int, scanned: Int, limit: Int) -> Bool {
   (restored - scanned).abs() <= limit
@@ -46,9 +48,10 @@ pub spec fn suits(
   shape: Shape,
   scanned: [u8],
   expected: [u8]?,
-  limit: Int,
+  limits: Limits,
 ) -> Bool {
   every channel in 0..shape.channels {
+    limit = limits.at(channel, shape.channels)
     every x in left..min(left + block_side, shape.width) {
       sample = sample_at(scanned, shape.channels, x, channel)
       match block.kind {
@@ -73,10 +76,10 @@ pub inline fn RowCoder.put_row(
   proved require blocks.size == @shape.width.ceil_div(block_side), scanned.size == @shape.row_size()
   proved require if expected is some(row) { row.size == @shape.row_size() }
   proved require every column, block in blocks {
-    suits(block, column * block_side, @shape, scanned, expected, @limit)
+    suits(block, column * block_side, @shape, scanned, expected, @limits)
   }
 
-  claim @shape == old @shape and @limit == old @limit
+  claim @shape == old @shape and @limits == old @limits
   claim every input: List<u8> {
     if encoder.reader(input) is some(after) {
       (old encoder).reader(input) is some(before)
@@ -84,13 +87,13 @@ pub inline fn RowCoder.put_row(
         and (old self).got_row(before, blocks, expected) is some((row, coder, decoder))
         and identical(coder, self)
         and decoder == after
-        and meets_limit(row, scanned, @limit)
+        and meets_limits(row, scanned, @shape.channels, @limits)
     }
   }
 
   @start_row(expected)
   @put_runs(edit encoder, blocks, scanned, proof_only(expected))
-  prove if @pixels() returns row { meets_limit(row, scanned, @limit) }
+  prove if @pixels() returns row { meets_limits(row, scanned, @shape.channels, @limits) }
   @next_row()
 }
 
@@ -180,7 +183,7 @@ inline fn RowCoder.put_runs(
   proved require blocks.size == @shape.width.ceil_div(block_side), scanned.size == @shape.row_size()
   proved require @expects(expected)
   proved require every column, block in blocks {
-    suits(block, column * block_side, @shape, scanned, expected, @limit)
+    suits(block, column * block_side, @shape, scanned, expected, @limits)
   }
 
   claim @is_like(old self) and @is_close(scanned, @shape.width)
@@ -270,7 +273,7 @@ inline fn RowCoder.put_run(
   claim @continues(old self, left)
   claim every k, channel in @channels {
     every x in left..min(left + block_side, @shape.width) {
-      is_near(channel.plane.row()[x], sample_at(scanned, @shape.channels, x, k), @limit)
+      is_near(channel.plane.row()[x], sample_at(scanned, @shape.channels, x, k), @limit(k))
     }
   }
 
@@ -289,7 +292,7 @@ inline fn RowCoder.put_run(
     invariant @continues(old self, left)
     invariant every j in 0..k {
       every x in left..min(left + block_side, @shape.width) {
-        is_near(@channels[j].plane.row()[x], sample_at(scanned, @shape.channels, x, j), @limit)
+        is_near(@channels[j].plane.row()[x], sample_at(scanned, @shape.channels, x, j), @limit(j))
       }
     }
 
@@ -305,7 +308,16 @@ inline fn RowCoder.put_run(
       }
     }
 
-    @channels[k].put(edit encoder, edit earlier, basis, left, @limit, scanned, @shape.channels, k)
+    @channels[k].put(
+      edit encoder,
+      edit earlier,
+      basis,
+      left,
+      @limit(k),
+      scanned,
+      @shape.channels,
+      k,
+    )
   }
 }
 
@@ -317,7 +329,7 @@ inline fn RowCoder.get_run(edit self, edit decoder: Decoder, basis: Basis, left:
 
   var earlier = Earlier.new()
   for k in 0..@shape.channels {
-    @channels[k].get(edit decoder, edit earlier, basis, left, @limit)
+    @channels[k].get(edit decoder, edit earlier, basis, left, @limit(k))
   }
 }
 

@@ -1,4 +1,5 @@
 // Describes a swatch file for a person.
+import ./limit { Limits }
 import ./picture { Scale, Shape, meters_per_inch }
 import ./swatch_file { Contents }
 import ./vector { Vector }
@@ -8,10 +9,11 @@ const channel_names = ["gray", "gray and alpha", "RGB", "RGB and alpha"]
 pub fn describe(contents: Contents, file_size: Size) -> Text {
   shape = contents.shape
   bits = 8.0 * F64(file_size) / F64(shape.width * shape.height)
+  limit = Limits.from_stored(contents.limit).color
   lines = [
     "pixels:  {shape.width} x {shape.height}, {channel_names[shape.channels - 1]}",
     "scale:   {describe_scale(shape, contents.details.scale)}",
-    "limit:   {Int(contents.limit).with_noun("level", "levels")} in each channel",
+    "limit:   {Int(limit).with_noun("level", "levels")} in each channel",
     "coding:  {describe_coding(contents)}",
     "file:    {Int(file_size).with_commas()} bytes, {bits.to_fixed(3)} bits a pixel",
   ]

@@ -1,8 +1,8 @@
 // Turns a scan into a swatch file, and back.
 import ./bands
 import ./coded_repeat { CodedRepeat }
-import ./limit { Limit, is_within, meets_limit }
-import ./page { looks_within }
+import ./limit { Limit, Limits, is_within, meets_limits }
+import ./page { limits_hold_on_any_page, looks_within }
 import ./picture { Picture, Scan }
 import ./repeat { Loom }
 import ./search/search { best_repeat }
@@ -22,6 +22,7 @@ pub fn encode(scan: Scan, limit: Limit) -> List<u8> {
 
   // This is proved to pass. It stays, since a fault in the machine would reach a customer unseen.
   if not restores(file, scan, limit) { panic("the coded swatch doesn't match the scan") }
+  proof limits_hold_on_any_page(scan.picture, limit)
   file
 }
 
@@ -36,11 +37,17 @@ fn is_faithful(restored: Scan, scan: Scan, limit: Limit) -> Bool {
   claim result
     == (restored.picture.shape == scan.picture.shape
       and restored.details == scan.details
-      and meets_limit(restored.picture.samples, scan.picture.samples, limit))
+      and meets_limits(
+        restored.picture.samples,
+        scan.picture.samples,
+        scan.picture.shape.channels,
+        Limits(limit, scan.picture.shape.channels),
+      ))
 
+  channels = scan.picture.shape.channels
   restored.picture.shape == scan.picture.shape
     and restored.details == scan.details
-    and is_within(restored.picture.samples, scan.picture.samples, limit)
+    and is_within(restored.picture.samples, scan.picture.samples, channels, Limits(limit, channels))
 }
 
 // Codes the scan in full both ways, and uses the repeat only if that saves bytes.
@@ -62,8 +69,15 @@ fn file_with(scan: Scan, coded: CodedRepeat?, limit: Limit) -> List<u8> {
   shape = scan.picture.shape
   repeat = coded?.as_restored(shape)
   loom = if repeat is some(decoded) { some(Loom.new(decoded, shape)) } else { none }
-  patches = bands.encode(scan.picture, loom, limit)
-  pack(Contents { shape, details: scan.details, limit, repeat: coded, bands: patches })
+  limits = Limits(limit, shape.channels)
+  patches = bands.encode(scan.picture, loom, limits)
+  pack(Contents {
+    shape,
+    details: scan.details,
+    limit: limits.stored(),
+    repeat: coded,
+    bands: patches,
+  })
 }
 
 pub fn restore(file: [u8]) -> Scan {
@@ -82,5 +96,5 @@ pub fn picture_of(contents: Contents) -> Picture {
 
   repeat = contents.repeat?.decode(contents.shape)
   loom = if repeat is some(decoded) { some(Loom.new(decoded, contents.shape)) } else { none }
-  bands.decode(contents.shape, contents.bands, loom, contents.limit)
+  bands.decode(contents.shape, contents.bands, loom, Limits.from_stored(contents.limit))
 }

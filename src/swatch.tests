@@ -84,7 +84,7 @@ test "a forged file with a right checksum is refused, or still shows the same cl
     return
   }
 
-  expect is_within(restored.picture.samples, scan.picture.samples, 1)
+  expect is_within(restored.picture.samples, scan.picture.samples, 3, Limits(1, 3))
 }
 
 test "a scan that ends at or near the end of a band" {
@@ -185,4 +185,16 @@ test "a file from the first release keeps its scale and color chunks" {
       ColorChunk { kind: :srgb, body: [0] },
     ],
   }
+}
+
+// This is cloth that's cut out on a clear ground, from the first release that kept alpha exactly.
+const exact_alpha: [u8] = embed "golden/exact-alpha.swatch"
+
+test "a file with exact alpha is still restored to the same pixels" {
+  expect crc.crc32(0, restore(exact_alpha).picture.samples) == 0x884faf86
+}
+
+test "a scan with no alpha has its limit stored as every release can read it" (limit: Limit) {
+  picture = noise(Shape { width: 2, height: 2, channels: each(1, 3) }, 1)
+  expect unpack(encode(scan_of(picture), limit)).limit == limit
 }

@@ -3,7 +3,7 @@ import bytes { Bytes }
 import crc
 import ./coded_repeat { CodedRepeat }
 import ./damage { Damage }
-import ./limit { Limit }
+import ./limit { StoredLimits }
 import ./picture { Details, Shape }
 
 const signature = "SWATCH"
@@ -11,7 +11,7 @@ const signature = "SWATCH"
 pub data Contents {
   shape: Shape,
   details: Details,
-  limit: Limit,
+  limit: StoredLimits,
   repeat: CodedRepeat?,  // This is none for direct block coding.
   bands: List<List<u8>>,
 }

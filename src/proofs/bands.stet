@@ -2,16 +2,17 @@
 part of bands
 
 // Every sample is in some band.
-proof fn bands_add_up(picture: Picture, limit: Limit) {
+proof fn bands_add_up(picture: Picture, limits: Limits) {
   claim every restored: List<u8> {
     if restored.size == picture.samples.size and every band in 0..band_count(picture.shape) {
-      meets_limit(
+      meets_limits(
         band_of(picture.shape, restored, band),
         band_of(picture.shape, picture.samples, band),
-        limit,
+        picture.shape.channels,
+        limits,
       )
     } {
-      meets_limit(restored, picture.samples, limit)
+      meets_limits(restored, picture.samples, picture.shape.channels, limits)
     }
   } by {
     prove every at in 0..picture.samples.size {
@@ -22,19 +23,24 @@ proof fn bands_add_up(picture: Picture, limit: Limit) {
   }
 }
 
-proof fn bands_restore(picture: Picture, bands: [List<u8>], loom: Loom?, limit: Limit) {
+proof fn bands_restore(picture: Picture, bands: [List<u8>], loom: Loom?, limits: Limits) {
   require draws(loom, picture.shape), bands.size == band_count(picture.shape)
   require every band, coded in bands {
-    if decode_band(picture.shape, band, coded, loom, limit) returns decoded {
+    if decode_band(picture.shape, band, coded, loom, limits) returns decoded {
       decoded is some(restored)
-        and meets_limit(restored, band_of(picture.shape, picture.samples, band), limit)
+        and meets_limits(
+          restored,
+          band_of(picture.shape, picture.samples, band),
+          picture.shape.channels,
+          limits,
+        )
     }
   }
 
-  claim decode(picture.shape, bands, loom, limit) succeeds
-  claim if decode(picture.shape, bands, loom, limit) returns restored {
-    meets_limit(restored.samples, picture.samples, limit)
+  claim decode(picture.shape, bands, loom, limits) succeeds
+  claim if decode(picture.shape, bands, loom, limits) returns restored {
+    meets_limits(restored.samples, picture.samples, picture.shape.channels, limits)
   }
 
-  bands_add_up(picture, limit)
+  bands_add_up(picture, limits)
 }

@@ -13,12 +13,12 @@ spec fn suits_area(
   shape: Shape,
   scanned: [u8],
   expected: [u8]?,
-  limit: Int,
+  limits: Limits,
 ) -> Bool {
   require scanned.size == shape.sample_count(), fits(shape, expected), top >= 0
 
   every y in top..min(top + block_side, shape.height) {
-    suits(block, left, shape, row_of(shape, scanned, y), expected_row(shape, expected, y), limit)
+    suits(block, left, shape, row_of(shape, scanned, y), expected_row(shape, expected, y), limits)
   }
 }
 
@@ -29,12 +29,12 @@ spec fn all_suit(
   shape: Shape,
   scanned: [u8],
   expected: [u8]?,
-  limit: Int,
+  limits: Limits,
 ) -> Bool {
   require scanned.size == shape.sample_count(), fits(shape, expected), top >= 0
 
   blocks.size == shape.width.ceil_div(block_side) and every column, block in blocks {
-    suits_area(block, column * block_side, top, shape, scanned, expected, limit)
+    suits_area(block, column * block_side, top, shape, scanned, expected, limits)
   }
 }
 

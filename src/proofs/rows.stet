@@ -2,7 +2,7 @@
 part of rows
 
 spec fn RowCoder.is_like(self, other: RowCoder) -> Bool {
-  @shape == other.shape and @limit == other.limit
+  @shape == other.shape and @limits == other.limits
 }
 
 spec fn RowCoder.has_run_at(self, left: Int) -> Bool {
@@ -37,7 +37,7 @@ spec fn is_close(plane: Plane, scanned: [u8], channels: Int, k: Int, end: Int, l
 
 spec fn RowCoder.is_close(self, scanned: [u8], end: Int) -> Bool {
   every k, channel in @channels {
-    is_close(channel.plane, scanned, @shape.channels, k, end, @limit)
+    is_close(channel.plane, scanned, @shape.channels, k, end, @limit(k))
   }
 }
 

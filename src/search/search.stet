@@ -4,7 +4,7 @@ import ../blocks
 import ../coded_repeat { CodedRepeat }
 import ../grid { Spacing }
 import ../headers { block_side }
-import ../limit { Limit }
+import ../limit { Limit, Limits }
 import ../picture { Picture, Shape }
 import ../repeat { Loom }
 import ./lattice { Lattice, candidates }
@@ -155,6 +155,7 @@ fn estimate_patches(picture: Picture, loom: Loom, limit: Limit) -> Int {
   }
 
   rows = scanned.size / shape.row_size()
-  blocks.encode(Shape { ..shape, height: rows }, scanned, expected, limit).size * shape.height
-    / rows
+  strips =
+    blocks.encode(Shape { ..shape, height: rows }, scanned, expected, Limits(limit, shape.channels))
+  strips.size * shape.height / rows
 }
