@@ -39,6 +39,13 @@ test "a transparent color becomes alpha" {
   expect picture.samples == [1, 2, 3, 0, 1, 2, 4, 255]
 }
 
+test "only as many bits of a transparent color count as a sample has" (spare: u16) {
+  depth = each(u8(1), 2, 4, 8)
+  key = chunk("tRNS", ((spare <<% depth) | 1).be_bytes())
+  picture = read(png(1, 1, [depth, 0, 0], [0, 1 << (8 - depth)], key)).picture
+  expect picture.samples[1] == 0
+}
+
 test "the scale and color chunks are kept, and comments aren't" {
   scale = chunk("pHYs", [0, 0, 0x2E, 0x23, 0, 0, 0x5C, 0x46, 1])
   extra = scale + chunk("sRGB", [0]) + chunk("tEXt", "a")
