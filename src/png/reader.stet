@@ -260,7 +260,7 @@ fn expand(chunks: Chunks, take stored: List<u8>) -> Picture {
     } else {
       for value in pixel { samples.push(u8(Int(value) * 255 / ((1 << depth) - 1))) }
       if transparency is some(key) {
-        samples.push(if matches_key(pixel, key) { 0 } else { 255 })
+        samples.push(if matches_key(pixel, key, depth) { 0 } else { 255 })
       }
     }
   }
@@ -268,7 +268,10 @@ fn expand(chunks: Chunks, take stored: List<u8>) -> Picture {
   Picture { shape, samples }
 }
 
-fn matches_key(pixel: [u8], key: [u8]) -> Bool {
+// A key's samples have 16 bits, but only the lowest `depth` of them count.
+fn matches_key(pixel: [u8], key: [u8], depth: Int) -> Bool {
   if key.size != 2 * pixel.size { fail Unreadable.damaged }
-  every channel in 0..pixel.size { key.load_be16(2 * channel) == pixel[channel] }
+  every channel in 0..pixel.size {
+    Int(key.load_be16(2 * channel)) % (1 << depth) == pixel[channel]
+  }
 }
