@@ -148,6 +148,9 @@ test "a length of something that isn't a whole swatch file is refused" with scen
       ("cut.swatch jacket.png --length 80cm", 1, "damaged"),
       ("cut.swatch cut.swatch --length 80cm", 2, "overwrite"),
       ("cut.swatch jacket.png --length 80", 2, "--length"),
+      ("cut.swatch jacket.png --length 80cm --mirror", 1, "damaged"),
+      ("cut.swatch cut.swatch --mirror --length 80cm", 2, "overwrite"),
+      ("cut.swatch jacket.png --mirror", 2, "--length"),
     )
 
     result = run_command("length {arguments}")
@@ -243,5 +246,49 @@ test "solid cloth comes back solid, and a clear ground clear" with scenarios {
     expect run_command("length a.swatch b.png --length 600px") == CommandResult {}
     length = reader.read(saved("b.png")).picture
     expect length.shape.channels == 4 and length.samples.chunks(4).all(pixel => pixel[3] == 255)
+  })
+}
+
+test "only a length can be mirrored" with scenarios {
+  scenarios.run(main, autostart: false, () => {
+    write_file("cut.swatch", "SWATCH but cut short\n")
+    command = each("restore cut.swatch out", "encode cut.swatch out", "info cut.swatch")
+    result = run_command("{command} --mirror")
+    expect result.exit_code == 2 and result.stdout == "" and result.stderr.contains("--mirror")
+    expect read_file_bytes("out") is none
+  })
+}
+
+// A picture and its mirror images, as far as some size.
+fn reflections(picture: Picture, width: Side, height: Side) -> Picture {
+  shape = Shape { ..picture.shape, width, height }
+  samples = List.filled_by(shape.sample_count(), at => {
+    x = reflected(at / shape.channels % width, picture.shape.width)
+    y = reflected(at / shape.row_size(), picture.shape.height)
+    picture.rows(y, y + 1)[x * shape.channels + at % shape.channels]
+  })
+
+  Picture { shape, samples }
+}
+
+fn reflected(at: Int, side: Int) -> Int {
+  if at / side % 2 == 0 { at % side } else { side - 1 - at % side }
+}
+
+// Asks for a mirrored length of scan.png, and returns the restored swatch and that length.
+fn mirror_scan(limit: Limit, options: Str) -> (Picture, Picture) {
+  expect run_command("encode scan.png a.swatch --limit {limit}").exit_code == 0
+  expect run_command("restore a.swatch a.png") == CommandResult {}
+  expect run_command("length a.swatch b.png {options} --mirror") == CommandResult {}
+  (reader.read(saved("a.png")).picture, reader.read(saved("b.png")).picture)
+}
+
+test "--mirror mirrors cloth that would be given a repeat, and prints nothing" with scenarios {
+  picture = Cloth { shape: Shape { width: 96, height: 80, channels: 3 } }.picture()
+  with_scan(Scan { ..small_scan(), picture }, () => {
+    (restored, length) = mirror_scan(4, "--length 160px --width 192px")
+    expect length == reflections(restored, 192, 160)
+    expect run_command("length a.swatch c.png --length 160px --width 192px") == CommandResult {}
+    expect saved("c.png") != saved("b.png")
   })
 }
