@@ -2,11 +2,12 @@
 import server/scenarios {
   CommandResult, check_all_or_nothing, read_file_bytes, run_command, write_file,
 }
-import ./cloth { Cloth }
+import ./cloth { Cloth, noise, paint }
 import ./coded_repeat { CodedRepeat }
 import ./grid { Grid }
-import ./picture { Details, Picture, Scale, Scan, Shape, Side }
+import ./picture { Channels, Details, Picture, Scale, Scan, Shape, Side }
 import ./repeat { Layout, Step }
+import ./search/lid { find_border }
 
 fn png_of(scan: Scan) -> List<u8> {
   var file = List<u8>()
@@ -290,5 +291,41 @@ test "--mirror mirrors cloth that would be given a repeat, and prints nothing" w
     expect length == reflections(restored, 192, 160)
     expect run_command("length a.swatch c.png --length 160px --width 192px") == CommandResult {}
     expect saved("c.png") != saved("b.png")
+  })
+}
+
+type SmallSide = Int where 1 <= it <= 72
+
+test "a length that's asked to be mirrored has only the swatch and its mirror images" (
+  sides: [SmallSide; 4],
+  channels: Channels,
+  has_repeat: Bool,
+  scale: Scale?,
+  limit: Limit,
+) with scenarios {
+  shape = Shape { width: sides[0], height: sides[1], channels }
+  picture = if has_repeat { Cloth { shape }.picture() } else { noise(shape, 1) }
+  (width, height) = (3 * sides[2], 3 * sides[3])
+  with_scan(Scan { picture, details: Details { scale } }, () => {
+    (restored, length) = mirror_scan(limit, "--length {height}px --width {width}px")
+
+    // At a loose limit, an edge can become as plain as a lid.
+    cloth = if find_border(restored) is :lid(area) { restored.cropped(area) } else { restored }
+    expect length == reflections(cloth, width, height)
+  })
+}
+
+test "--mirror gives the length of cloth with no repeat, without its lid, at any size"
+    with scenarios {
+  var picture = noise(Shape { width: 120, height: 100, channels: 3 }, 1)
+  for edit sample in picture.samples { sample /= 2 }
+  paint(edit picture, 0, 0, 120, 22, 245)
+  paint(edit picture, 91, 0, 29, 100, 245)
+  with_scan(Scan { ..small_scan(), picture }, () => {
+    options = "--length 2cm{each("", " --width 1in")}{each("", " --dpi 70", " --dpi 450")}"
+    (_, length) = mirror_scan(0, options)
+    expect length.samples.all(sample => sample < 128)
+    expect run_command("length a.swatch c.png {options}").stderr.contains("no repeat")
+    expect saved("c.png") == saved("b.png")
   })
 }
