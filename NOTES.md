@@ -1,10 +1,9 @@
 # Notes
 
 ## Open questions
-- Irregular stripes on a scan of up to 640 pixels can get a made-up repeat with no message, which
-  breaks rule 5. That was 6 of 200 tries. Not doubling the slack in the smallest copy, in
-  search/misses, leaves 1. But it mirrors 8 of 100 checks that are out of step with their weave, where
-  now it's 2, and test/lengths.py has one of them. Is that the better side to err on?
+- A plain border that's like the cloth's own ground may be lid, or a part of the pattern. `--mirror`
+  keeps it, as a length does when it finds no repeat, so lid of that kind shows, in spite of rule 8.
+  Should it be cut off, even though that would sometimes trim the cloth?
 
 ## Rules that must always hold
 1. No pixel that my customer sees is further from my scan than the limit I chose, flaws included,
@@ -13,10 +12,12 @@
 3. Using the repeat never makes my file larger than direct block coding would.
 4. A damaged file is refused. It never shows my customer the wrong cloth.
 5. A length shows the whole pattern of my cloth, straight, seamless and true to size, or tells me that
-   it found no repeat. That's within the limits in README.md, under "What a length can find".
+   it found no repeat. That's within the limits in README.md, under "What a length can find", and
+   unless I ask to have it mirrored.
 6. A command never overwrites its input, or leaves half a file behind.
 7. Files that I've already made restore to the same pixels, and give the right lengths. One of over
    150 megapixels needs `--max-megapixels`.
+8. A length that I ask to have mirrored shows only my cloth and its mirror images.
 
 ## Other rules
 - TIFF, and PNG with 16 bits a sample, are refused.

@@ -36,6 +36,7 @@ data Length {
   length: Distance,  // how long, such as 2m, 30in or 4000px
   width: Distance?,  // how wide, if not as wide as the swatch
   dpi: Dpi?,         // the resolution, if not the scan's
+  mirror: Bool,      // look for no repeat, and mirror the cloth
   // refuse a larger swatch, which may not fit in memory
   max_megapixels: Megapixels = usual_megapixels,
 }
@@ -101,8 +102,9 @@ fn make_length(input: Path, output: Path, options: Length) {
 
   // The PNG is given the size and the scale that were planned for these options.
   claim before writer.write(shape, details, _, _) {
-    any preview.plan(_, request) returned planned {
+    any preview.plan(_, request, must_mirror) returned planned {
       identical(request, Request { length: options.length, width: options.width, dpi: options.dpi })
+        and must_mirror == options.mirror
         and shape == planned.shape
         and details == planned.details
     }
@@ -110,13 +112,13 @@ fn make_length(input: Path, output: Path, options: Length) {
 
   refuse_same_file(input, output)
   request = Request { length: options.length, width: options.width, dpi: options.dpi }
-  planned = preview.plan(read_swatch(input, options.max_megapixels), request)
+  planned = preview.plan(read_swatch(input, options.max_megapixels), request, options.mirror)
   loom = Loom.new(planned.repeat, planned.shape)
   save_pieces(output, add => {
     writer.write(planned.shape, planned.details, (top, bottom) => loom.rows(top, bottom), add)
   })
 
-  if planned.is_mirrored {
+  if planned.is_mirrored and not options.mirror {
     io.print_error("swatch: this cloth has no repeat, so the length mirrors the whole swatch")
   }
 }

@@ -9,10 +9,14 @@ import ./swatch
 import ./swatch_file { Contents }
 import ./vector { Vector }
 
-// `is_mirrored` means that the cloth has no repeat, so the whole swatch stands in for one.
+// `is_mirrored` means that no repeat was found, or looked for, so the whole swatch stands in for
+// one.
 pub data Preview { shape: Shape, details: Details, repeat: Repeat, is_mirrored: Bool }
 
-pub fn plan(contents: Contents, request: Request) -> Preview {
+pub fn plan(contents: Contents, request: Request, must_mirror: Bool = false) -> Preview {
+  claim if must_mirror { whole_pattern never called }
+  claim if succeeds and must_mirror { result.is_mirrored }
+
   claim if succeeds {
     sheet_for(request, Sheet { shape: contents.shape, scale: contents.details.scale })
       == Sheet { shape: result.shape, scale: result.details.scale }
@@ -23,15 +27,16 @@ pub fn plan(contents: Contents, request: Request) -> Preview {
   scanned = contents.details.scale
   Sheet { shape, scale } = sheet_for(request, Sheet { shape: contents.shape, scale: scanned })
   resolutions = Resolutions { scan: resolution(scanned), length: resolution(scale) }
-  (source, is_mirrored) = source_of(swatch.picture_of(contents))
+  (source, is_mirrored) = source_of(swatch.picture_of(contents), must_mirror)
   repeat = lay_out(source.tile, source.layout, shape, resolutions) else fail Impossible.too_coarse
   Preview { shape, details: Details { ..contents.details, scale }, repeat, is_mirrored }
 }
 
 // The repeat to make a length from, and whether it's only the cloth's mirror images.
-fn source_of(take scan: Picture) -> (Repeat, Bool) {
+fn source_of(take scan: Picture, must_mirror: Bool = false) -> (Repeat, Bool) {
   border = find_border(scan)
   cloth = if border is :lid(area) { scan.cropped(area) } else { scan }
+  if must_mirror { return (mirrored(cloth), true) }
   var pattern = whole_pattern(cloth)
   if pattern is none and border is :doubtful(area) { pattern = whole_pattern(cloth.cropped(area)) }
   if pattern is some(repeat) { (repeat, false) } else { (mirrored(cloth), true) }

@@ -33,3 +33,8 @@ for scan, size, checksum in SAVED:
     for dpi in scan.length_dpis:
         fault = judge_length(swatch, scan, dpi)
         assert not fault, f"{scan.name}: {fault}"
+
+    # Any of them can be mirrored. With no lid, the length begins with the restored swatch.
+    made = run("length", swatch, "mirrored.png", "--length", f"{size[1]}px", "--mirror")
+    assert made.stdout + made.stderr == ""
+    assert any(scan.lid) or plain_png.read_rows("mirrored.png") == plain_png.read_rows("restored.png"), scan.name
