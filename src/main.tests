@@ -329,3 +329,15 @@ test "--mirror gives the length of cloth with no repeat, without its lid, at any
     expect saved("c.png") == saved("b.png")
   })
 }
+
+test "info ends with the --max-megapixels that a large file needs" with scenarios {
+  scenarios.run(main, autostart: false, () => {
+    write_file("a.swatch", forged(12_500, 12_100))
+    large = run_command("info a.swatch")
+    expect large.exit_code == 0
+      and large.stdout.ends_with(" a pixel\nneeds:   --max-megapixels 152\n")
+    write_file("a.swatch", forged(12_500, 12_000))
+    usual = run_command("info a.swatch")
+    expect usual.exit_code == 0 and usual.stdout.ends_with(" a pixel\n")
+  })
+}
