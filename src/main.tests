@@ -179,19 +179,22 @@ fn too_large(megapixels: Int) -> CommandResult {
 
 const decoding_commands = ["restore a.swatch a.png", "length a.swatch a.png --length 9px"]
 
-test "a file that claims a huge picture or a huge tile is refused" with scenarios {
+fn forged_repeat(tile_width: Side, tile_height: Side) -> CodedRepeat {
   small = Shape { width: 1, height: 1, channels: 4 }
   step = Step { across: 0, down: 0 }
-  huge_tile = CodedRepeat {
-    tile_width: 1 << 20,
-    tile_height: 1 << 20,
+  CodedRepeat {
+    tile_width,
+    tile_height,
     tile_limit: 0,
-    tile: List.filled(4096, List.filled(8, u8(0))),
+    tile: List.filled(tile_height.ceil_div(256), List.filled(8, u8(0))),
     layout: Layout { right: step, down: step },
     warp: Grid.filled(small, 32, 2, 0).encode(),
     shading: Grid.filled(small, 32, 4, 256).encode(),
   }
+}
 
+test "a file that claims a huge picture or a huge tile is refused" with scenarios {
+  huge_tile = forged_repeat(1 << 20, 1 << 20)
   scenarios.run(main, autostart: false, () => {
     (file, megapixels) = each(
       (forged(1 << 20, 1 << 20), 1_099_512),
@@ -339,5 +342,34 @@ test "info ends with the --max-megapixels that a large file needs" with scenario
     write_file("a.swatch", forged(12_500, 12_000))
     usual = run_command("info a.swatch")
     expect usual.exit_code == 0 and usual.stdout.ends_with(" a pixel\n")
+  })
+}
+
+type NearSide = Int where 11_500 <= it <= 13_000
+
+test "the summary has the least --max-megapixels that opens a file, if the default doesn't" (
+  near: (NearSide, NearSide),
+  far: (Side, Side)?,
+  tile: (Side, Side)?,
+) with scenarios {
+  (width, height) = far else near
+  repeat = tile.map(((across, down)) => forged_repeat(across, down))
+
+  // With no bands, a file that's let in is found malformed before it takes any memory.
+  contents = Contents { ..swatch_file.unpack(forged(width, height, repeat)), bands: [] }
+  malformed = refusal(1, "a.swatch: the swatch file's contents are malformed")
+  scenarios.run(main, autostart: false, () => {
+    write_file("a.swatch", swatch_file.pack(contents))
+    described = run_command("info a.swatch")
+    expect described.exit_code == 0
+    last = described.stdout.lines().last() else panic("there's a summary")
+    if run_command("restore a.swatch a.png") == malformed {
+      expect last.starts_with("file:")
+      return
+    }
+
+    needed = last.strip_prefix("needs:   --max-megapixels ")?.to_int() else panic("it should say")
+    expect run_command("restore a.swatch a.png --max-megapixels {needed}") == malformed
+    expect run_command("restore a.swatch a.png --max-megapixels {needed - 1}") == too_large(needed)
   })
 }
