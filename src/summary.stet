@@ -1,7 +1,7 @@
 // Describes a swatch file for a person.
 import ./limit { Limits }
 import ./picture { Scale, Shape, meters_per_inch }
-import ./swatch_file { Contents }
+import ./swatch_file { Contents, usual_megapixels }
 import ./vector { Vector }
 
 const channel_names = ["gray", "gray and alpha", "RGB", "RGB and alpha"]
@@ -10,7 +10,7 @@ pub fn describe(contents: Contents, file_size: Size) -> Text {
   shape = contents.shape
   bits = 8.0 * F64(file_size) / F64(shape.width * shape.height)
   limit = Limits.from_stored(contents.limit).color
-  lines = [
+  var lines: List<Text> = [
     "pixels:  {shape.width} x {shape.height}, {channel_names[shape.channels - 1]}",
     "scale:   {describe_scale(shape, contents.details.scale)}",
     "limit:   {Int(limit).with_noun("level", "levels")} in each channel",
@@ -18,6 +18,8 @@ pub fn describe(contents: Contents, file_size: Size) -> Text {
     "file:    {Int(file_size).with_commas()} bytes, {bits.to_fixed(3)} bits a pixel",
   ]
 
+  needed = contents.megapixels()
+  if needed > usual_megapixels { lines.push("needs:   --max-megapixels {needed}") }
   lines.join("\n")
 }
 

@@ -62,9 +62,15 @@ pub data TooLarge { megapixels: Int }
 // more pixels than any machine has room for. This counts the picture's and the tile's.
 pub fn Contents.refuse_over(self, allowed: Megapixels) {
   claim fails == (@shape.width * @shape.height + @tile_pixels() > allowed * 1_000_000)
+  claim fails == (allowed < @megapixels())
 
-  megapixels = (@shape.pixel_count() + @tile_pixels()).ceil_div(1_000_000)
+  megapixels = @megapixels()
   if megapixels > allowed { fail TooLarge { megapixels } }
+}
+
+// The least that has to be allowed for the file to be let in.
+pub fn Contents.megapixels(self) -> Megapixels {
+  (@shape.pixel_count() + @tile_pixels()).ceil_div(1_000_000)
 }
 
 fn Contents.tile_pixels(self) -> Size {
