@@ -41,7 +41,18 @@ def flawed_design(width, height):
     assert plain_png.size_and_scale("length.png") == ((450, tall), SCALE)
 
 
+def large_file():
+    """Noise can't be made smaller, so this file has over 2 ** 24 bytes."""
+    rows = [rng.randbytes(3 * 2500) for _ in range(2500)]
+    plain_png.write("scan.png", rows, 3, level=0)
+    run("encode", "scan.png", "scan.swatch", "--limit", "0")
+    assert os.path.getsize("scan.swatch") > 1 << 24
+    run("restore", "scan.swatch", "restored.png")
+    assert plain_png.read_rows("restored.png", columns=20) == [row[:60] for row in rows]
+
+
 if __name__ == "__main__":
+    large_file()
     flawed_design(2362, 3543)
     assert "no repeat" in each_command([rng.randbytes(1 << 20) for _ in range(2)], 1)
     assert "no repeat" in each_command([rng.randbytes(2) for _ in range(1 << 20)], 1)

@@ -44,3 +44,13 @@ assert len(plain_png.read_rows("length.png")) == 1574
 for command in ["encode scan.png", "restore scan.swatch", "length --length 9px scan.swatch"]:
     piped = subprocess.run([os.environ["PROGRAM"], *command.split(), "/dev/stdout"], capture_output=True)
     assert (piped.returncode, piped.stdout) == (2, b""), f"{command} wrote to a pipe"
+
+# A device is refused too, even by a link or when it stands for a file, and so is a named pipe.
+os.mkfifo("pipe")
+os.symlink("/dev/stdout", "link")
+for output in ["/dev/stdout", "link", "/dev/zero", "pipe"]:
+    with open("printed", "wb") as printed:
+        command = [os.environ["PROGRAM"], "encode", "scan.png", output]
+        exit_code = subprocess.run(command, stdout=printed, stderr=subprocess.DEVNULL, timeout=120).returncode
+    assert (exit_code, os.path.getsize("printed")) == (2, 0), f"encode wrote to {output}"
+assert run("encode", "scan.png", "/dev/null") == run("info", "scan.swatch")
