@@ -47,13 +47,20 @@ Restore is cli.Cli
 Length is cli.Cli { length as "--length DISTANCE", width as "--width DISTANCE" }
 
 type WouldOverwrite {}
+type Abandoned {}
 
 // A file is only ever written by a save, which is all or nothing, and only once it's been seen not
-// to be the input. `io.save` won't do, since it writes to a pipe or a device directly.
-claim never uses files except [files.read, io.save_with]
+// to be the input.
+claim never uses files except [files.read, io.save, io.save_with]
+claim before io.save(path, _, _) { is_apart_from_inputs(path) }
 claim before io.save_with(path, _, _) { is_apart_from_inputs(path) }
 
+// `io.save` would write to a pipe or a device directly, so it's only given a path that
+// `io.save_with` has accepted.
+claim before io.save(path, _, _) { io.save_with(path) called and abandon_save called }
+
 // No save is begun where Ctrl-C would end the program before it could remove the unfinished file.
+claim before io.save(_, _, _) inside sockets.until_signal { true }
 claim before io.save_with(_, _, _) inside sockets.until_signal { true }
 
 spec fn is_apart_from_inputs(output: Path) -> Bool {
@@ -62,13 +69,15 @@ spec fn is_apart_from_inputs(output: Path) -> Bool {
 
 fn encode(input: Path, output: Path, limit: Limit) {
   // What's saved is the file for the scan that was read, at the limit that was asked for.
-  claim before save_bytes(_, file) {
+  claim before io.save(_, file, _) {
     any io.read(path, _) returned png {
       path == input and reader.read(png) returns scan and swatch.restores(file, scan, limit)
     }
   }
 
-  claim never uses files except [files.read, save_bytes]
+  // That save is made, to the output, and no other kind comes after it.
+  claim if succeeds { io.save(output) returned _ }
+  claim before io.save_with(_, _, _) { not io.save called }
 
   refuse_same_file(input, output)
   file = swatch.encode(reader.read(io.read(input)), limit)
@@ -123,19 +132,30 @@ fn make_length(input: Path, output: Path, options: Length) {
   }
 }
 
-fn save_bytes(output: Path, file: [u8]) { save_pieces(output, add => add(file)) }
-
-// A signal cancels the save, which removes its unfinished file. At any other time one ends the
-// program at once, since the search never waits and so wouldn't notice a cancel.
-fn save_pieces(output: Path, fill: fn(fn([u8]) fails io.Error) fails io.Error) {
-  (_, received) = sockets.until_signal([:int, :term, :hup], 5s, () => {
-    io.save_with(output, add => fill(piece => {
-      // Adding a piece isn't a wait either.
-      if not tasks.yield_now() { fail io.error(output, :canceled) }
-      add(piece)
-    }))
+// A claim can see the bytes that `io.save` is handed, but not the pieces of an `io.save_with`. So
+// that's only begun, to have it refuse a pipe or a device.
+fn save_bytes(output: Path, file: [u8]) {
+  cancel_on_signal(() => {
+    io.save_with(output, _ => abandon_save()) catch Abandoned(_) {}
+    io.save(output, file)
   })
+}
 
+// A save only gets as far as this if it has accepted its path.
+fn abandon_save() { fail Abandoned {} }
+
+fn save_pieces(output: Path, fill: fn(fn([u8]) fails io.Error) fails io.Error) {
+  cancel_on_signal(() => io.save_with(output, add => fill(piece => {
+    // A signal is only noticed at a wait, and adding a piece isn't one.
+    if not tasks.yield_now() { fail io.error(output, :canceled) }
+    add(piece)
+  })))
+}
+
+// A save that's canceled removes its unfinished file. At any other time a signal ends the program
+// at once, since the search never waits and so wouldn't notice a cancel.
+fn cancel_on_signal(save: fn() fails io.Error) {
+  (_, received) = sockets.until_signal([:int, :term, :hup], 5s, save)
   if received is some(signal) { Signals.exit_with_signal(signal) }
 }
 
