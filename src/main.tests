@@ -353,9 +353,10 @@ test "the summary has the least --max-megapixels that opens a file, if the defau
   tile: (Side, Side)?,
 ) with scenarios {
   (width, height) = far else near
-  repeat = tile.map(((across, down)) => forged_repeat(across, down))
 
-  // With no bands, a file that's let in is found malformed before it takes any memory.
+  // With no bands in its tile or its picture, a file that's let in is found malformed before it
+  // takes any memory.
+  repeat = tile.map(((across, down)) => CodedRepeat { ..forged_repeat(across, down), tile: [] })
   contents = Contents { ..swatch_file.unpack(forged(width, height, repeat)), bands: [] }
   malformed = refusal(1, "a.swatch: the swatch file's contents are malformed")
   scenarios.run(main, autostart: false, () => {
