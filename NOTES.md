@@ -1,35 +1,40 @@
 # Notes
 
 ## Open questions
-- A plain border that's like the cloth's own ground may be lid, or a part of the pattern. `--mirror`
-  keeps it, as a length does when it finds no repeat, so lid of that kind shows, in spite of rule 8.
-  Should it be cut off, even though that would sometimes trim the cloth?
+None.
 
 ## Rules that must always hold
-1. No pixel that my customer sees is further from my scan than the limit I chose, flaws included,
-   whatever page it's shown on, because transparency is exact.
+1. No pixel that my customer sees is further from my scan than the limit that the summary gives for
+   it, flaws included, whatever page it's shown on, because transparency is exact. That limit is
+   never worse than I said I'd accept, in a close-up or outside one.
 2. The restored swatch has my scan's width, height and physical scale, exactly.
-3. Using the repeat never makes my file larger than direct block coding would.
+3. Using the repeat never makes my file larger than direct block coding would, close-ups included.
 4. A damaged file is refused. It never shows my customer the wrong cloth.
 5. A length shows the whole pattern of my cloth, straight, seamless and true to size, or tells me that
    it found no repeat. That's within the limits in README.md, under "What a length can find", and
-   unless I ask to have it mirrored.
+   unless I ask to have it mirrored. It never takes a close-up for a flaw or a label.
 6. A command never overwrites its input, or leaves half a file behind.
 7. Files that I've already made restore to the same pixels, and give the right lengths. One of over
    150 megapixels needs `--max-megapixels`.
-8. A length that I ask to have mirrored shows only my cloth and its mirror images.
+8. A length that I ask to have mirrored shows only my cloth and its mirror images, except that a
+   border which may be the cloth's own ground stays. Cloth isn't trimmed on a doubt.
+9. My file is never larger than the size that I gave, by even a byte.
+10. A file with no close-ups has the bytes that it had before there were any. Releases from before
+    then refuse a file that has one.
 
 ## Other rules
 - TIFF, and PNG with 16 bits a sample, are refused.
 - A picture or a length can be up to 1,048,576 pixels on a side. A scan has to fit in memory.
 - `--max-megapixels` is 150 by default, for `length` as for `restore`. It counts the swatch's pixels
-  and its stored tile's together. `encode` and `info` have no such limit.
+  and its largest stored tile's together, which may be a close-up's. It's the same for
+  `restore --close-up`. `encode` and `info` have no such limit.
 - A palette is restored as RGB, grays of under 8 bits as 8, and a transparent color as an alpha
   channel.
 - A length of a wholly opaque scan is wholly opaque.
 - A file from before alpha was kept exactly restores as it always did, alpha and all. So it and its
   lengths may be faintly see-through, until the scan is encoded again.
-- Releases from before then refuse a new file that has alpha, as malformed. They open any other.
+- Releases from before then refuse a new file that has alpha, as malformed. They open any other
+  that has no close-ups.
 - Of a PNG's other chunks, only the scale and the color chunks (gAMA, cHRM, sRGB, iCCP and cICP) are
   kept. Comments, dates and Exif data are dropped.
 - The scale is read from pHYs alone, and never from sCAL or Exif data.
@@ -50,3 +55,10 @@
   hidden file, until that output is next saved.
 - An output replaces any file of that name, unless that's the input. It can't be a pipe or a device,
   apart from /dev/null.
+- A size has only digits and perhaps a point before its unit, so `+2MB`, `2e6B`, `2 MB` and `2mb` are
+  malformed.
+- A size can be refused although a limit below my worst would have fitted, since not all are tried.
+- A close-up in any unit but px needs the scan's scale, even for a distance of zero.
+- Close-ups that overlap each cost their own bytes. One that's no sharper than the whole swatch costs
+  only the few that say where it is.
+- The summary's `coding:` and `bytes:` lines leave out the close-ups, and `file:` counts them.
