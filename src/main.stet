@@ -2,18 +2,21 @@
 import cli
 import io
 import sockets
+import system
 import tasks
 import ./bands
 import ./damage { Damage }
 import ./distance { Distance }
+import ./file_size { FileSize }
 import ./limit { Limit }
+import ./picture { Scan }
 import ./png/reader { Unreadable }
 import ./png/writer
 import ./preview
 import ./repeat { Loom }
 import ./sheet { Dpi, Impossible, Request }
 import ./summary
-import ./swatch
+import ./swatch { DoesNotFit }
 import ./swatch_file { Contents, Megapixels, TooLarge, usual_megapixels }
 
 // Stores a scan of cloth as one clean repeat, a gentle warp and the places where the cloth differs.
@@ -24,7 +27,13 @@ type Command =
   | info(swatch: cli.File)                             // describe a swatch file
 
 data Encode {
-  limit: Limit = 4,  // the largest error in any gray or color channel, from 0 to 255
+  // the largest error in any gray or color channel, from 0 to 255: 4 by default, or 16 with a size
+  limit: Limit?,
+  max_size: FileSize?,  // choose a limit, up to --limit, whose file fits in a size such as 2MB
+}
+
+fn Encode.worst_limit(self) -> Limit {
+  @limit else if @max_size is none { 4 } else { 16 }
 }
 
 data Restore {
@@ -42,7 +51,7 @@ data Length {
 }
 
 Command is cli.Cli
-Encode is cli.Cli { limit as "-l --limit LEVELS" }
+Encode is cli.Cli { limit as "-l --limit LEVELS", max_size as "--max-size SIZE" }
 Restore is cli.Cli
 Length is cli.Cli { length as "--length DISTANCE", width as "--width DISTANCE" }
 
@@ -67,12 +76,19 @@ spec fn is_apart_from_inputs(output: Path) -> Bool {
   every io.read(input, _) returned _ { io.is_same_file(input, output) returned false }
 }
 
-fn encode(input: Path, output: Path, limit: Limit) {
-  // What's saved is the file for the scan that was read, at the limit that was asked for.
+fn encode(input: Path, output: Path, options: Encode) {
+  // What's saved is the file for the scan that was read, at a limit that was accepted.
   claim before io.save(_, file, _) {
     any io.read(path, _) returned png {
-      path == input and reader.read(png) returns scan and swatch.restores(file, scan, limit)
+      path == input
+        and reader.read(png) returns scan
+        and any limit in 0..=options.worst_limit() { swatch.restores(file, scan, limit) }
     }
+  }
+
+  // It's never larger than the size that was given.
+  claim before io.save(_, file, _) {
+    if options.max_size is some(most) { file.size <= most.bytes }
   }
 
   // That save is made, to the output, and no other kind comes after it.
@@ -80,9 +96,14 @@ fn encode(input: Path, output: Path, limit: Limit) {
   claim before io.save_with(_, _, _) { not io.save called }
 
   refuse_same_file(input, output)
-  file = swatch.encode(reader.read(io.read(input)), limit)
+  file = encoded(reader.read(io.read(input)), options)
   save_bytes(output, file)
   print_summary(file)
+}
+
+fn encoded(scan: Scan, options: Encode) -> List<u8> {
+  most = options.max_size else return swatch.encode(scan, options.worst_limit())
+  swatch.encode_to_fit(scan, options.worst_limit(), most.bytes)
 }
 
 fn restore(input: Path, output: Path, allowed: Megapixels) {
@@ -175,7 +196,7 @@ fn refuse_same_file(input: Path, output: Path) {
 
 fn run(command: Command) {
   match command {
-    :encode(scan, file, options) => encode(scan.path(), file.path(), options.limit)
+    :encode(scan, file, options) => encode(scan.path(), file.path(), options)
     :restore(file, png, options) => restore(file.path(), png.path(), options.max_megapixels)
     :length(file, png, options) => make_length(file.path(), png.path(), options)
     :info(file) => print_summary(io.read(file.path()))
@@ -186,6 +207,11 @@ fn Command.input(self) -> read cli.File {
   match self {
     :encode(file, _, _) | :restore(file, _, _) | :length(file, _, _) | :info(file) => file
   }
+}
+
+fn describe_misfit(worst: DoesNotFit) -> LogLine {
+  bytes = system.unquoted_line(Int(worst.bytes).with_commas())
+  "at limit {worst.limit} the file would be {bytes} bytes, which is over --max-size"
 }
 
 fn main() -> u8 {
@@ -199,6 +225,7 @@ fn main() -> u8 {
         1,
         "swatch: {input}: it's too large, at {size.megapixels} megapixels; if you trust it and have the memory, add --max-megapixels {size.megapixels}",
       )
+      DoesNotFit(worst) => io.report(1, "swatch: {input}: {describe_misfit(worst)}")
       Impossible(reason) => io.report(2, "swatch: {input}: {reason.message}")
       WouldOverwrite(_) => io.report(2, "swatch: {input}: the output would overwrite this input")
       io.Error(reason) => io.report(2, "swatch: {reason}")

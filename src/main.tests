@@ -5,7 +5,7 @@ import server/scenarios {
 import ./cloth { Cloth, noise, paint }
 import ./coded_repeat { CodedRepeat }
 import ./grid { Grid }
-import ./picture { Channels, Details, Picture, Scale, Scan, Shape, Side }
+import ./picture { Channels, Details, Picture, Scale, Shape, Side }
 import ./repeat { Layout, Step }
 import ./search/lid { find_border }
 
@@ -133,6 +133,7 @@ test "whatever fails, an output is whole or absent" with scenarios {
     check_all_or_nothing(
       each(
         "encode scan.png b.swatch",
+        "encode scan.png b.swatch --max-size 1kB",
         "restore a.swatch a.png",
         "length a.swatch a.png --length 9px",
       )
@@ -372,5 +373,43 @@ test "the summary has the least --max-megapixels that opens a file, if the defau
     needed = last.strip_prefix("needs:   --max-megapixels ")?.to_int() else panic("it should say")
     expect run_command("restore a.swatch a.png --max-megapixels {needed}") == malformed
     expect run_command("restore a.swatch a.png --max-megapixels {needed - 1}") == too_large(needed)
+  })
+}
+
+fn rough_scan() -> Scan {
+  cloth = Cloth { shape: Shape { width: 96, height: 80, channels: 3 }, noise: 20 }
+  Scan { ..small_scan(), picture: cloth.picture() }
+}
+
+test "--max-size gives the file and the summary of the limit that just fits" with scenarios {
+  with_scan(rough_scan(), () => {
+    (tried, spare, chosen) = each((8, 0, 8), (8, -1, 9), (0, 0, 0), (0, 1_000_000, 0), (16, 0, 16))
+    _ = run_command("encode scan.png a.swatch --limit {tried}")
+    fitted = run_command("encode scan.png b.swatch --max-size {saved("a.swatch").size + spare}B")
+    expect fitted == run_command("encode scan.png a.swatch --limit {chosen}")
+    expect saved("b.swatch") == saved("a.swatch")
+  })
+}
+
+test "a size that the worst limit can't meet is refused, and the old file stays" with scenarios {
+  with_scan(rough_scan(), () => {
+    (options, worst) = each(("", 16), (" --limit 4", 4), (" --limit 0", 0), (" --limit 20", 20))
+    _ = run_command("encode scan.png a.swatch --limit {worst}")
+    size = Int(saved("a.swatch").size)
+    write_file("b.swatch", "as it was")
+    message =
+      "at limit {worst} the file would be {size.with_commas()} bytes, which is over --max-size"
+    expect run_command("encode scan.png b.swatch --max-size {size - 1}B{options}")
+      == refusal(1, "scan.png: {message}")
+    expect saved("b.swatch") == "as it was".bytes
+  })
+}
+
+test "a malformed size is refused before the scan is read" with scenarios {
+  scenarios.run(main, autostart: false, () => {
+    write_file("note.txt", "Glen check, 280 g\n")
+    result = run_command("encode note.txt glen.swatch --max-size {each("2000000", "0.5B", "2GB")}")
+    expect result.exit_code == 2 and result.stdout == "" and result.stderr.contains("--max-size")
+    expect read_file_bytes("glen.swatch") is none
   })
 }

@@ -18,12 +18,61 @@ pub fn encode(scan: Scan, limit: Limit) -> List<u8> {
   // The file is the directly coded one, unless it's smaller than that.
   claim result == file_with(scan, none, limit) or result.size < file_with(scan, none, limit).size
 
-  file = smaller_file(scan, best_repeat(scan.picture, limit), limit)
+  // So a file that's fitted to a size is one that this makes.
+  claim result == file_at(scan, limit)
 
-  // This is proved to pass. It stays, since a fault in the machine would reach a customer unseen.
-  if not restores(file, scan, limit) { panic("the coded swatch doesn't match the scan") }
+  file = file_at(scan, limit)
+  check(file, scan, limit)
   proof limits_hold_on_any_page(scan.picture, limit)
   file
+}
+
+// At this limit, which is the worst that was accepted, the file has this many bytes.
+pub data DoesNotFit { limit: Limit, bytes: Size }
+
+// Chooses a limit by halving the range. Files don't always shrink as the limit rises, so this
+// needn't be the lowest that fits.
+pub fn encode_to_fit(scan: Scan, worst: Limit, max_bytes: Size) -> List<u8> fails DoesNotFit {
+  // It's the file that `encode` makes at a limit that fits, where the next lower one doesn't.
+  claim if succeeds {
+    result.size <= max_bytes and any limit in 0..=worst {
+      result == file_at(scan, limit)
+        and restores(result, scan, limit)
+        and (limit == 0 or file_at(scan, limit - 1).size > max_bytes)
+    }
+  }
+
+  // It only refuses if the file at the worst limit is too large, and then it says how large.
+  claim if fails DoesNotFit { limit, bytes } {
+    limit == worst and bytes == file_at(scan, worst).size and bytes > max_bytes
+  }
+
+  // The file just below `low` is too large, and the one at `high` fits, once they've been tried.
+  var low = 0, too_many: Size = 0, high = worst + 1, fitting = List<u8>()
+  while low < high {
+    limit = (low + high) / 2
+    file = file_at(scan, limit)
+    if file.size <= max_bytes {
+      (high, fitting) = (limit, file)
+    } else {
+      (low, too_many) = (limit + 1, file.size)
+    }
+  }
+
+  if high > worst { fail DoesNotFit { limit: worst, bytes: too_many } }
+  check(fitting, scan, high)
+  fitting
+}
+
+fn file_at(scan: Scan, limit: Limit) -> List<u8> {
+  smaller_file(scan, best_repeat(scan.picture, limit), limit)
+}
+
+// This is proved to pass. It stays, since a fault in the machine would reach a customer unseen.
+fn check(file: [u8], scan: Scan, limit: Limit) {
+  proved require restores(file, scan, limit)
+
+  if not restores(file, scan, limit) { panic("the coded swatch doesn't match the scan") }
 }
 
 pub fn restores(file: [u8], scan: Scan, limit: Limit) -> Bool {
@@ -52,7 +101,7 @@ fn is_faithful(restored: Scan, scan: Scan, limit: Limit) -> Bool {
 
 // Codes the scan in full both ways, and uses the repeat only if that saves bytes.
 fn smaller_file(scan: Scan, repeat: CodedRepeat?, limit: Limit) -> List<u8> {
-  // So the check in `encode` never fails.
+  // So `check` never fails.
   claim restores(result, scan, limit)
 
   direct = file_with(scan, none, limit)
@@ -63,7 +112,7 @@ fn smaller_file(scan: Scan, repeat: CodedRepeat?, limit: Limit) -> List<u8> {
 
 // Codes the scan against a repeat, or directly if there's none.
 fn file_with(scan: Scan, coded: CodedRepeat?, limit: Limit) -> List<u8> {
-  // Whatever the repeat is, the file restores to the scan. This doesn't rest on `encode`'s check.
+  // Whatever the repeat is, the file restores to the scan. This doesn't rest on `check`.
   claim restore(result) returns restored and is_faithful(restored, scan, limit)
 
   shape = scan.picture.shape

@@ -198,3 +198,23 @@ test "a scan with no alpha has its limit stored as every release can read it" (l
   picture = noise(Shape { width: 2, height: 2, channels: each(1, 3) }, 1)
   expect unpack(encode(scan_of(picture), limit)).limit == limit
 }
+
+test "a fitted file is that of a limit that just fits, or else the worst limit's is too large" (
+  side: SmallSide,
+  channels: Channels,
+  worst: Limit,
+  near: Limit,
+  spare: i8,
+) {
+  scan = scan_of(noise(Shape { width: side, height: 7, channels }, 1))
+  most = max(encode(scan, near).size + spare / 32, 1)
+  file = encode_to_fit(scan, worst, most) catch refused {
+    expect refused == DoesNotFit { limit: worst, bytes: encode(scan, worst).size }
+    expect refused.bytes > most
+    return
+  }
+
+  limit = Limits.from_stored(unpack(file).limit).color
+  expect file.size <= most and limit <= worst and file == encode(scan, limit)
+  expect limit == 0 or encode(scan, limit - 1).size > most
+}
