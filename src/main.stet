@@ -17,7 +17,7 @@ import ./repeat { Loom }
 import ./sheet { Dpi, Impossible, Request }
 import ./summary
 import ./swatch { DoesNotFit }
-import ./swatch_file { Contents, Megapixels, TooLarge, usual_megapixels }
+import ./swatch_file { Megapixels, Stored, TooLarge, usual_megapixels }
 
 // Stores a scan of cloth as one clean repeat, a gentle warp and the places where the cloth differs.
 type Command =
@@ -112,14 +112,14 @@ fn restore(input: Path, output: Path, allowed: Megapixels) {
 
   // The PNG is given the restored scan's size, scale and color chunks.
   claim before writer.write(shape, details, _, _) {
-    any read_swatch(_, _) returned contents {
-      shape == contents.shape and details == contents.details
+    any read_swatch(_, _) returned stored {
+      shape == stored.whole.shape and details == stored.whole.details
     }
   }
 
   refuse_same_file(input, output)
-  contents = read_swatch(input, allowed)
-  (picture, details) = (swatch.picture_of(contents), contents.details)
+  stored = read_swatch(input, allowed)
+  (picture, details) = (swatch.with_close_ups(stored), stored.whole.details)
   save_pieces(output, add => {
     writer.write(picture.shape, details, (top, bottom) => copy picture.rows(top, bottom), add)
   })
@@ -142,7 +142,9 @@ fn make_length(input: Path, output: Path, options: Length) {
 
   refuse_same_file(input, output)
   request = Request { length: options.length, width: options.width, dpi: options.dpi }
-  planned = preview.plan(read_swatch(input, options.max_megapixels), request, options.mirror)
+
+  // A close-up's sharper grain could be taken for a flaw or a label, so a length doesn't see any.
+  planned = preview.plan(read_swatch(input, options.max_megapixels).whole, request, options.mirror)
   loom = Loom.new(planned.repeat, planned.shape)
   save_pieces(output, add => {
     writer.write(planned.shape, planned.details, (top, bottom) => loom.rows(top, bottom), add)
@@ -180,10 +182,10 @@ fn cancel_on_signal(save: fn() fails io.Error) {
   if received is some(signal) { Signals.exit_with_signal(signal) }
 }
 
-fn read_swatch(input: Path, allowed: Megapixels) -> Contents {
-  contents = swatch_file.unpack(io.read(input))
-  contents.refuse_over(allowed)
-  contents
+fn read_swatch(input: Path, allowed: Megapixels) -> Stored {
+  stored = swatch_file.unpack(io.read(input))
+  stored.refuse_over(allowed)
+  stored
 }
 
 fn print_summary(file: [u8]) {

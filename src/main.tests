@@ -5,9 +5,10 @@ import server/scenarios {
 import ./cloth { Cloth, noise, paint }
 import ./coded_repeat { CodedRepeat }
 import ./grid { Grid }
-import ./picture { Channels, Details, Picture, Scale, Shape, Side }
+import ./picture { Area, Channels, Details, Picture, Scale, Shape, Side }
 import ./repeat { Layout, Step }
 import ./search/lid { find_border }
+import ./swatch_file { CodedCloseUp, Contents }
 
 fn png_of(scan: Scan) -> List<u8> {
   var file = List<u8>()
@@ -164,13 +165,17 @@ test "a length of something that isn't a whole swatch file is refused" with scen
 
 // A file with a right checksum, and as many bands as its shape needs.
 fn forged(width: Side, height: Side, repeat: CodedRepeat? = none) -> List<u8> {
-  swatch_file.pack(Contents {
+  swatch_file.pack(Stored { whole: forged_contents(width, height, repeat) })
+}
+
+fn forged_contents(width: Side, height: Side, repeat: CodedRepeat? = none) -> Contents {
+  Contents {
     shape: Shape { width, height, channels: 4 },
     details: Details {},
     limit: 0,
     repeat,
     bands: List.filled(height.ceil_div(256), List.filled(8, u8(0))),
-  })
+  }
 }
 
 fn too_large(megapixels: Int) -> CommandResult {
@@ -196,11 +201,17 @@ fn forged_repeat(tile_width: Side, tile_height: Side) -> CodedRepeat {
 
 test "a file that claims a huge picture or a huge tile is refused" with scenarios {
   huge_tile = forged_repeat(1 << 20, 1 << 20)
+  close_up = CodedCloseUp {
+    area: Area { left: 0, top: 0, right: 1, bottom: 1 },
+    piece: forged_contents(1, 1, huge_tile),
+  }
+
   scenarios.run(main, autostart: false, () => {
     (file, megapixels) = each(
       (forged(1 << 20, 1 << 20), 1_099_512),
       (forged(15_000, 10_001), 151),
       (forged(1, 1, huge_tile), 1_099_512),
+      (swatch_file.pack(Stored { whole: forged_contents(1, 1), close_ups: [close_up] }), 1_099_512),
     )
 
     write_file("a.swatch", file)
@@ -358,10 +369,10 @@ test "the summary has the least --max-megapixels that opens a file, if the defau
   // With no bands in its tile or its picture, a file that's let in is found malformed before it
   // takes any memory.
   repeat = tile.map(((across, down)) => CodedRepeat { ..forged_repeat(across, down), tile: [] })
-  contents = Contents { ..swatch_file.unpack(forged(width, height, repeat)), bands: [] }
+  contents = Contents { ..forged_contents(width, height, repeat), bands: [] }
   malformed = refusal(1, "a.swatch: the swatch file's contents are malformed")
   scenarios.run(main, autostart: false, () => {
-    write_file("a.swatch", swatch_file.pack(contents))
+    write_file("a.swatch", swatch_file.pack(Stored { whole: contents }))
     described = run_command("info a.swatch")
     expect described.exit_code == 0
     last = described.stdout.lines().last() else panic("there's a summary")

@@ -38,6 +38,11 @@ pub fn Area.height(self) -> Int { @bottom - @top }
 
 pub fn Area.size(self) -> Int { @width() * @height() }
 
+// Whether it has at least one pixel, and none outside a picture of this shape.
+pub fn Area.is_inside(self, shape: Shape) -> Bool {
+  0 <= @left < @right <= shape.width and 0 <= @top < @bottom <= shape.height
+}
+
 pub fn Picture.cropped(self, area: Area) -> Picture {
   channels = @shape.channels
   var samples = List<u8>()
@@ -46,6 +51,15 @@ pub fn Picture.cropped(self, area: Area) -> Picture {
   }
 
   Picture { shape: Shape { width: area.width(), height: area.height(), channels }, samples }
+}
+
+// Replaces an area with a piece of the same size.
+pub fn Picture.paste(edit self, area: Area, piece: Picture) {
+  for y in area.top..area.bottom {
+    start = y * @shape.row_size() + area.left * @shape.channels
+    row = piece.rows(y - area.top, y - area.top + 1)
+    @samples[start..start + row.size].copy_from(row)
+  }
 }
 
 // Pixels per meter, kept as the whole numbers that PNG stores so that nothing is ever rounded. If

@@ -31,7 +31,7 @@ const design: [u8] = embed "golden/design.swatch"
 
 fn planned(file: [u8], length: Str) -> Preview {
   distance = Distance.read(length) else panic("it's a distance")
-  plan(unpack(file), Request { length: distance, width: none, dpi: none })
+  plan(unpack(file).whole, Request { length: distance, width: none, dpi: none })
 }
 
 test "a length from a saved file has its repeat, and not its white flaw or corner" {
@@ -57,7 +57,7 @@ test "a file with any scale gives a length at any resolution, or is refused" (
   scale: Scale?,
   dpi: Dpi?,
 ) {
-  contents = Contents { ..unpack(each(flawed, design)), details: Details { scale } }
+  contents = Contents { ..unpack(each(flawed, design)).whole, details: Details { scale } }
   side = Distance.read("5px") else panic("it's a distance")
   made = plan(contents, Request { length: side, width: side, dpi }) catch Impossible(reason) {
     expect dpi is not none and reason is :no_scale | :too_coarse
@@ -103,7 +103,7 @@ test "a length of opaque cloth is opaque" (
   details = Details { scale: Scale { across: 11811, down: 11811, is_metric: true } }
   side = Distance.read("50px") else panic("it's a distance")
   request = Request { length: side, width: side, dpi: if is_coarser { 130 } else { 300 } }
-  made = plan(unpack(swatch.encode(Scan { picture, details }, limit)), request)
+  made = plan(unpack(swatch.encode(Scan { picture, details }, limit)).whole, request)
   pixels = Loom.new(made.repeat, made.shape).rows(0, 50)
   expect pixels.chunks(shape.channels).all(pixel => pixel.last() == 255)
 }

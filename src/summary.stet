@@ -1,24 +1,30 @@
 // Describes a swatch file for a person.
-import ./limit { Limits }
 import ./picture { Scale, Shape, meters_per_inch }
-import ./swatch_file { Contents, usual_megapixels }
+import ./swatch_file { Contents, Stored, usual_megapixels }
 import ./vector { Vector }
 
 const channel_names = ["gray", "gray and alpha", "RGB", "RGB and alpha"]
 
-pub fn describe(contents: Contents, file_size: Size) -> Text {
+pub fn describe(stored: Stored, file_size: Size) -> Text {
+  contents = stored.whole
   shape = contents.shape
   bits = 8.0 * F64(file_size) / F64(shape.width * shape.height)
-  limit = Limits.from_stored(contents.limit).color
+  limit = contents.color_limit()
   var lines: List<Text> = [
     "pixels:  {shape.width} x {shape.height}, {channel_names[shape.channels - 1]}",
     "scale:   {describe_scale(shape, contents.details.scale)}",
     "limit:   {Int(limit).with_noun("level", "levels")} in each channel",
-    "coding:  {describe_coding(contents)}",
-    "file:    {Int(file_size).with_commas()} bytes, {bits.to_fixed(3)} bits a pixel",
   ]
 
-  needed = contents.megapixels()
+  for at, close_up in stored.close_ups {
+    area = close_up.area
+    place = "{area.width()} x {area.height()} at {area.left}, {area.top}"
+    lines.push("close-up {at + 1}: {place}, limit {stored.limit_of(close_up)}")
+  }
+
+  lines.push("coding:  {describe_coding(contents)}")
+  lines.push("file:    {Int(file_size).with_commas()} bytes, {bits.to_fixed(3)} bits a pixel")
+  needed = stored.megapixels()
   if needed > usual_megapixels { lines.push("needs:   --max-megapixels {needed}") }
   lines.join("\n")
 }

@@ -6,7 +6,7 @@ import ./page { limits_hold_on_any_page, looks_within }
 import ./picture { Picture, Scan }
 import ./repeat { Loom }
 import ./search/search { best_repeat }
-import ./swatch_file { Contents, pack, unpack }
+import ./swatch_file { Contents, Stored, pack, unpack }
 
 pub fn encode(scan: Scan, limit: Limit) -> List<u8> {
   // The search for a small file can't spoil the result, whatever repeat it finds.
@@ -120,13 +120,15 @@ fn file_with(scan: Scan, coded: CodedRepeat?, limit: Limit) -> List<u8> {
   loom = if repeat is some(decoded) { some(Loom.new(decoded, shape)) } else { none }
   limits = Limits(limit, shape.channels)
   patches = bands.encode(scan.picture, loom, limits)
-  pack(Contents {
+  whole = Contents {
     shape,
     details: scan.details,
     limit: limits.stored(),
     repeat: coded,
     bands: patches,
-  })
+  }
+
+  pack(Stored { whole })
 }
 
 pub fn restore(file: [u8]) -> Scan {
@@ -134,8 +136,22 @@ pub fn restore(file: [u8]) -> Scan {
   claim never panics
   claim terminates
 
-  contents = unpack(file)
-  Scan { picture: picture_of(contents), details: contents.details }
+  stored = unpack(file)
+  Scan { picture: with_close_ups(stored), details: stored.whole.details }
+}
+
+// The whole swatch, with its close-ups in place.
+pub fn with_close_ups(stored: Stored) -> Picture {
+  claim never panics
+  claim terminates
+  claim if succeeds { result.shape == stored.whole.shape }
+
+  var picture = picture_of(stored.whole)
+  for close_up in stored.close_ups {
+    if close_up.piece is some(piece) { picture.paste(close_up.area, picture_of(piece)) }
+  }
+
+  picture
 }
 
 pub fn picture_of(contents: Contents) -> Picture {

@@ -2,8 +2,9 @@ import crc
 import random
 import ./cloth { Cloth, noise, paint }
 import ./grid { Grid, Value }
-import ./picture { Channels, ColorChunk, Details, Scale, Shape }
+import ./picture { Area, Channels, ColorChunk, Details, Scale, Shape }
 import ./repeat { Layout, Repeat, Step, max_shading }
+import ./swatch_file { CodedCloseUp }
 
 type SmallSide = Int where 1 <= it <= 24
 
@@ -115,7 +116,7 @@ test "stretched, shaded and flawed cloth is coded by its repeat, in under a thir
   scan = scan_of(picture)
   file = encode(scan, 6)
   expect_restored(file, scan, 6)
-  expect unpack(file).repeat is not none
+  expect unpack(file).whole.repeat is not none
   expect file.size * 3 < file_with(scan, none, 6).size
 }
 
@@ -196,7 +197,7 @@ test "a file with exact alpha is still restored to the same pixels" {
 
 test "a scan with no alpha has its limit stored as every release can read it" (limit: Limit) {
   picture = noise(Shape { width: 2, height: 2, channels: each(1, 3) }, 1)
-  expect unpack(encode(scan_of(picture), limit)).limit == limit
+  expect unpack(encode(scan_of(picture), limit)).whole.limit == limit
 }
 
 test "a fitted file is that of a limit that just fits, or else the worst limit's is too large" (
@@ -214,7 +215,20 @@ test "a fitted file is that of a limit that just fits, or else the worst limit's
     return
   }
 
-  limit = Limits.from_stored(unpack(file).limit).color
+  limit = unpack(file).whole.color_limit()
   expect file.size <= most and limit <= worst and file == encode(scan, limit)
   expect limit == 0 or encode(scan, limit - 1).size > most
+}
+
+test "a close-up's piece is restored in its place" {
+  shape = Shape { width: 3, height: 3, channels: 1 }
+  whole = unpack(encode(scan_of(Picture { shape, samples: List.filled(9, u8(0)) }), 0)).whole
+  piece = Picture { shape: Shape { ..shape, width: 2, height: 2 }, samples: [1, 2, 3, 4] }
+  close_up = CodedCloseUp {
+    area: Area { left: 1, top: 1, right: 3, bottom: 3 },
+    piece: unpack(encode(scan_of(piece), 0)).whole,
+  }
+
+  file = pack(Stored { whole, close_ups: [close_up] })
+  expect restore(file).picture.samples == [0, 0, 0, 0, 1, 2, 0, 3, 4]
 }

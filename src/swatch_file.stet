@@ -1,13 +1,17 @@
 // The layout of a swatch file: a signature, the contents in Stet's binary format, and their CRC-32.
+//
+// Any close-ups come between the contents and the CRC, which covers them too. So a file with none
+// is as it always was, and an older release refuses any other for the bytes that it has left over.
 import bytes { Bytes }
 import crc
 import ./coded_repeat { CodedRepeat }
 import ./damage { Damage }
-import ./limit { StoredLimits }
-import ./picture { Details, Shape }
+import ./limit { Limit, Limits, StoredLimits }
+import ./picture { Area, Details, Shape }
 
 const signature = "SWATCH"
 
+// One coded picture: the whole swatch, or the piece of it that's in a close-up.
 pub data Contents {
   shape: Shape,
   details: Details,
@@ -18,17 +22,46 @@ pub data Contents {
 
 pub Contents is Bytes { is_saved = true }
 
-pub fn pack(contents: Contents) -> List<u8> {
-  claim never panics
-  claim unpack(result) == contents
+pub fn Contents.color_limit(self) -> Limit { Limits.from_stored(@limit).color }
 
-  body = bytes.encode(contents)
+pub const max_close_ups = 8
+
+// The piece is the area, coded alone. There's none if the whole swatch is sharp enough.
+pub data CodedCloseUp { area: Area, piece: Contents? }
+
+fn CodedCloseUp.fits(self, whole: Shape) -> Bool {
+  if not @area.is_inside(whole) { return false }
+  piece = @piece else return true
+  piece.shape == Shape { ..whole, width: @area.width(), height: @area.height() }
+}
+
+data Appendix { close_ups: List<CodedCloseUp> } where 1 <= close_ups.size <= max_close_ups
+
+Appendix is Bytes { is_saved = true }
+
+pub data Stored { whole: Contents, close_ups: List<CodedCloseUp> = [] }
+  where close_ups.size <= max_close_ups, close_ups.all(close_up => close_up.fits(whole.shape))
+
+// The limit that a close-up's pixels meet.
+pub fn Stored.limit_of(self, close_up: CodedCloseUp) -> Limit {
+  close_up.piece?.color_limit() else @whole.color_limit()
+}
+
+pub fn pack(stored: Stored) -> List<u8> {
+  claim never panics
+  claim unpack(result) == stored
+
+  var body = bytes.encode(stored.whole)
+  if not stored.close_ups.is_empty() {
+    bytes.encode_to(Appendix { close_ups: stored.close_ups }, edit body)
+  }
+
   file = concat([signature, body, crc.crc32(0, body).le_bytes()])
   prove file[signature.size..file.size - 4] == body
   file
 }
 
-pub fn unpack(file: [u8]) -> Contents fails Damage {
+pub fn unpack(file: [u8]) -> Stored fails Damage {
   claim never panics
   claim terminates
 
@@ -36,7 +69,13 @@ pub fn unpack(file: [u8]) -> Contents fails Damage {
   if rest.size < 4 { fail Damage.bad_checksum }
   body = rest[..rest.size - 4]
   if rest.load_le32(body.size) != crc.crc32(0, body) { fail Damage.bad_checksum }
-  bytes.try_decode<Contents>(body) else fail Damage.malformed
+  var at = 0
+  whole = bytes.try_decode_at<Contents>(body, edit at) else fail Damage.malformed
+  if at == body.size { return Stored { whole } }
+  appendix = body.slice(at, body.size) else fail Damage.malformed
+  Appendix { close_ups } = bytes.try_decode<Appendix>(appendix) else fail Damage.malformed
+  if not close_ups.all(close_up => close_up.fits(whole.shape)) { fail Damage.malformed }
+  Stored { whole, close_ups }
 }
 
 // Changing any one byte of a good file gets it refused.
@@ -59,9 +98,10 @@ pub const usual_megapixels = 150
 pub data TooLarge { megapixels: Int }
 
 // Plain cloth takes almost no bytes, so even a well-formed file of a few kilobytes can stand for
-// more pixels than any machine has room for. This counts the picture's and the tile's.
-pub fn Contents.refuse_over(self, allowed: Megapixels) {
-  claim fails == (@shape.width * @shape.height + @tile_pixels() > allowed * 1_000_000)
+// more pixels than any machine has room for. This counts the picture's and the largest tile's,
+// since only one tile is held at a time.
+pub fn Stored.refuse_over(self, allowed: Megapixels) {
+  claim fails == (@whole.shape.width * @whole.shape.height + @tile_pixels() > allowed * 1_000_000)
   claim fails == (allowed < @megapixels())
 
   megapixels = @megapixels()
@@ -69,20 +109,19 @@ pub fn Contents.refuse_over(self, allowed: Megapixels) {
 }
 
 // The least that has to be allowed for the file to be let in.
-pub fn Contents.megapixels(self) -> Megapixels {
-  (@shape.pixel_count() + @tile_pixels()).ceil_div(1_000_000)
+pub fn Stored.megapixels(self) -> Megapixels {
+  (@whole.shape.pixel_count() + @tile_pixels()).ceil_div(1_000_000)
+}
+
+fn Stored.tile_pixels(self) -> Size {
+  var most = @whole.tile_pixels()
+  for close_up in @close_ups {
+    if close_up.piece is some(piece) { most = max(most, piece.tile_pixels()) }
+  }
+
+  most
 }
 
 fn Contents.tile_pixels(self) -> Size {
   if @repeat is some(repeat) { repeat.tile_width * repeat.tile_height } else { 0 }
-}
-
-test "contents read back exactly" (contents: Contents) { expect unpack(pack(contents)) == contents }
-
-test "a file that's changed or cut short is refused" (contents: Contents, position: u16, flip: u8) {
-  var file = pack(contents)
-  at = Int(position) % file.size
-  expect unpack(file[..at]) fails _
-  file[at] ^= max(flip, 1)
-  expect unpack(file) fails _
 }
