@@ -24,6 +24,12 @@ pub fn Picture.rows(self, top: Int, bottom: Int) -> [u8] {
   @samples[top * @shape.row_size()..bottom * @shape.row_size()]
 }
 
+pub fn Picture.sample(self, x: Int, y: Int, channel: Int) -> Int {
+  require 0 <= x < @shape.width, 0 <= y < @shape.height, 0 <= channel < @shape.channels
+
+  @samples[y * @shape.row_size() + x * @shape.channels + channel]
+}
+
 // One channel of the pixel at `x` in a row.
 pub spec fn sample_at(row: [u8], channels: Int, x: Int, channel: Int) -> Int {
   row.get(x * channels + channel) else 0

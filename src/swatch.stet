@@ -1,28 +1,34 @@
 // Turns a scan into a swatch file, and back.
 import ./bands
+import ./close_up { CloseUps, is_sharp }
 import ./coded_repeat { CodedRepeat }
 import ./limit { Limit, Limits, is_within, meets_limits }
 import ./page { limits_hold_on_any_page, looks_within }
-import ./picture { Picture, Scan }
+import ./picture { Area, Details, Picture, Scan }
 import ./repeat { Loom }
 import ./search/search { best_repeat }
-import ./swatch_file { Contents, Stored, pack, unpack }
+import ./swatch_file { CodedCloseUp, Contents, Stored, pack, unpack }
 
-pub fn encode(scan: Scan, limit: Limit) -> List<u8> {
+pub fn encode(scan: Scan, limit: Limit, close_ups: CloseUps = CloseUps {}) -> List<u8> {
+  require close_ups.are_inside(scan.picture.shape)
+
   // The search for a small file can't spoil the result, whatever repeat it finds.
-  claim restores(result, scan, limit)
+  claim restores(result, scan, limit, close_ups) and records(result, limit, close_ups)
 
   // Whatever page it's shown on, no pixel looks further from the scan's than the limit.
   claim restore(result) returns restored and looks_within(restored.picture, scan.picture, limit)
 
   // The file is the directly coded one, unless it's smaller than that.
-  claim result == file_with(scan, none, limit) or result.size < file_with(scan, none, limit).size
+  claim unpack(result) returns stored and {
+    direct = pack(Stored { ..stored, whole: coded_with(scan, none, limit) })
+    result == direct or result.size < direct.size
+  }
 
   // So a file that's fitted to a size is one that this makes.
-  claim result == file_at(scan, limit)
+  claim result == file_at(scan, limit, close_ups)
 
-  file = file_at(scan, limit)
-  check(file, scan, limit)
+  file = file_at(scan, limit, close_ups)
+  check(file, scan, limit, close_ups)
   proof limits_hold_on_any_page(scan.picture, limit)
   file
 }
@@ -32,26 +38,43 @@ pub data DoesNotFit { limit: Limit, bytes: Size }
 
 // Chooses a limit by halving the range. Files don't always shrink as the limit rises, so this
 // needn't be the lowest that fits.
-pub fn encode_to_fit(scan: Scan, worst: Limit, max_bytes: Size) -> List<u8> fails DoesNotFit {
+pub fn encode_to_fit(
+  scan: Scan,
+  worst: Limit,
+  max_bytes: Size,
+  close_ups: CloseUps = CloseUps {},
+) -> List<u8> fails DoesNotFit {
+  require close_ups.are_inside(scan.picture.shape)
+
   // It's the file that `encode` makes at a limit that fits, where the next lower one doesn't.
   claim if succeeds {
     result.size <= max_bytes and any limit in 0..=worst {
-      result == file_at(scan, limit)
-        and restores(result, scan, limit)
-        and (limit == 0 or file_at(scan, limit - 1).size > max_bytes)
+      result == file_at(scan, limit, close_ups)
+        and restores(result, scan, limit, close_ups)
+        and records(result, limit, close_ups)
+        and (limit == 0 or file_at(scan, limit - 1, close_ups).size > max_bytes)
     }
   }
 
   // It only refuses if the file at the worst limit is too large, and then it says how large.
   claim if fails DoesNotFit { limit, bytes } {
-    limit == worst and bytes == file_at(scan, worst).size and bytes > max_bytes
+    limit == worst and bytes == file_at(scan, worst, close_ups).size and bytes > max_bytes
   }
+
+  // The pieces are the same at every limit that needs them, so they're only coded once.
+  sharp = coded_close_ups(scan.picture, worst, close_ups)
 
   // The file just below `low` is too large, and the one at `high` fits, once they've been tried.
   var low = 0, too_many: Size = 0, high = worst + 1, fitting = List<u8>()
   while low < high {
     limit = (low + high) / 2
-    file = file_at(scan, limit)
+    needed = if close_ups.limit < limit {
+      sharp
+    } else {
+      coded_close_ups(scan.picture, limit, close_ups)
+    }
+
+    file = pack(Stored { whole: coded(scan, limit), close_ups: needed })
     if file.size <= max_bytes {
       (high, fitting) = (limit, file)
     } else {
@@ -60,26 +83,45 @@ pub fn encode_to_fit(scan: Scan, worst: Limit, max_bytes: Size) -> List<u8> fail
   }
 
   if high > worst { fail DoesNotFit { limit: worst, bytes: too_many } }
-  check(fitting, scan, high)
+  check(fitting, scan, high, close_ups)
   fitting
 }
 
-fn file_at(scan: Scan, limit: Limit) -> List<u8> {
-  smaller_file(scan, best_repeat(scan.picture, limit), limit)
+fn file_at(scan: Scan, limit: Limit, close_ups: CloseUps) -> List<u8> {
+  require close_ups.are_inside(scan.picture.shape)
+
+  // So `check` never fails.
+  claim restores(result, scan, limit, close_ups) and records(result, limit, close_ups)
+
+  pack(Stored {
+    whole: coded(scan, limit),
+    close_ups: coded_close_ups(scan.picture, limit, close_ups),
+  })
 }
 
 // This is proved to pass. It stays, since a fault in the machine would reach a customer unseen.
-fn check(file: [u8], scan: Scan, limit: Limit) {
-  proved require restores(file, scan, limit)
+fn check(file: [u8], scan: Scan, limit: Limit, close_ups: CloseUps) {
+  proved require restores(file, scan, limit, close_ups)
 
-  if not restores(file, scan, limit) { panic("the coded swatch doesn't match the scan") }
+  if not restores(file, scan, limit, close_ups) { panic("the coded swatch doesn't match the scan") }
 }
 
-pub fn restores(file: [u8], scan: Scan, limit: Limit) -> Bool {
-  claim result == (is_faithful(restore(file), scan, limit) catch _ { false })
-
+pub fn restores(file: [u8], scan: Scan, limit: Limit, close_ups: CloseUps = CloseUps {}) -> Bool {
   restored = restore(file) catch _ { return false }
-  is_faithful(restored, scan, limit)
+  is_faithful(restored, scan, limit) and close_ups.areas.all(area => {
+    is_sharp(restored.picture, scan.picture, area, min(close_ups.limit, limit))
+  })
+}
+
+// Whether the file has these limits and areas, for its summary.
+pub spec fn records(file: [u8], limit: Limit, close_ups: CloseUps) -> Bool {
+  unpack(file) returns stored
+    and stored.whole.color_limit() == limit
+    and stored.close_ups.size == close_ups.areas.size
+    and every at, close_up in stored.close_ups {
+      close_up.area == close_ups.areas[at]
+        and stored.limit_of(close_up) == min(close_ups.limit, limit)
+    }
 }
 
 fn is_faithful(restored: Scan, scan: Scan, limit: Limit) -> Bool {
@@ -99,36 +141,55 @@ fn is_faithful(restored: Scan, scan: Scan, limit: Limit) -> Bool {
     and is_within(restored.picture.samples, scan.picture.samples, channels, Limits(limit, channels))
 }
 
-// Codes the scan in full both ways, and uses the repeat only if that saves bytes.
-fn smaller_file(scan: Scan, repeat: CodedRepeat?, limit: Limit) -> List<u8> {
-  // So `check` never fails.
-  claim restores(result, scan, limit)
+// `limit` is the whole swatch's. Nothing else about the whole changes a close-up's bytes, or the
+// other way round, so each can choose by itself whether a repeat saves any.
+fn coded_close_ups(picture: Picture, limit: Limit, close_ups: CloseUps) -> List<CodedCloseUp> {
+  require close_ups.are_inside(picture.shape)
 
-  direct = file_with(scan, none, limit)
+  if limit <= close_ups.limit {
+    return close_ups.areas.map(area => CodedCloseUp { area, piece: none })
+  }
+
+  close_ups.areas.map(area => sharp_close_up(picture, area, close_ups.limit))
+}
+
+fn sharp_close_up(picture: Picture, area: Area, limit: Limit) -> CodedCloseUp {
+  require area.is_inside(picture.shape)
+
+  alone = Scan { picture: picture.cropped(area), details: Details {} }
+  CodedCloseUp { area, piece: coded(alone, limit) }
+}
+
+// Codes the scan in full both ways, and uses the repeat only if that saves bytes.
+fn coded(scan: Scan, limit: Limit) -> Contents {
+  claim result == coded_with(scan, none, limit)
+    or result.byte_count() < coded_with(scan, none, limit).byte_count()
+
+  repeat = best_repeat(scan.picture, limit)
+  direct = coded_with(scan, none, limit)
   if repeat is none { return direct }
-  patched = file_with(scan, repeat, limit)
-  if patched.size < direct.size { patched } else { direct }
+  patched = coded_with(scan, repeat, limit)
+  if patched.byte_count() < direct.byte_count() { patched } else { direct }
 }
 
 // Codes the scan against a repeat, or directly if there's none.
-fn file_with(scan: Scan, coded: CodedRepeat?, limit: Limit) -> List<u8> {
-  // Whatever the repeat is, the file restores to the scan. This doesn't rest on `check`.
-  claim restore(result) returns restored and is_faithful(restored, scan, limit)
+fn coded_with(scan: Scan, coded_repeat: CodedRepeat?, limit: Limit) -> Contents {
+  // Whatever the repeat is, the contents restore to the scan. This doesn't rest on `check`.
+  claim picture_of(result) returns picture
+    and is_faithful(Scan { picture, details: result.details }, scan, limit)
 
   shape = scan.picture.shape
-  repeat = coded?.as_restored(shape)
+  repeat = coded_repeat?.as_restored(shape)
   loom = if repeat is some(decoded) { some(Loom.new(decoded, shape)) } else { none }
   limits = Limits(limit, shape.channels)
   patches = bands.encode(scan.picture, loom, limits)
-  whole = Contents {
+  Contents {
     shape,
     details: scan.details,
     limit: limits.stored(),
-    repeat: coded,
+    repeat: coded_repeat,
     bands: patches,
   }
-
-  pack(Stored { whole })
 }
 
 pub fn restore(file: [u8]) -> Scan {

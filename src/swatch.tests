@@ -2,22 +2,29 @@ import crc
 import random
 import ./cloth { Cloth, noise, paint }
 import ./grid { Grid, Value }
-import ./picture { Area, Channels, ColorChunk, Details, Scale, Shape }
+import ./picture { Channels, ColorChunk, Scale, Shape }
 import ./repeat { Layout, Repeat, Step, max_shading }
-import ./swatch_file { CodedCloseUp }
 
 type SmallSide = Int where 1 <= it <= 24
 
+fn file_with(scan: Scan, repeat: CodedRepeat?, limit: Limit) -> List<u8> {
+  pack(Stored { whole: coded_with(scan, repeat, limit) })
+}
+
 // This compares the scans without the encoder's own check.
-fn expect_restored(file: [u8], scan: Scan, limit: Limit) {
+fn expect_restored(file: [u8], scan: Scan, limit: Limit, close_ups: CloseUps = CloseUps {}) {
   restored = restore(file)
   expect restored.details == scan.details
   expect restored.picture.shape == scan.picture.shape
   channels = scan.picture.shape.channels
   for at, sample in scan.picture.samples {
     is_alpha = (at % channels, channels) is (1, 2) | (3, 4)
-    expect (Int(restored.picture.samples[at]) - Int(sample)).abs()
-      <= if is_alpha { 0 } else { limit }
+    error = (Int(restored.picture.samples[at]) - Int(sample)).abs()
+    expect error <= if is_alpha { 0 } else { limit }
+    (x, y) = (at / channels % scan.picture.shape.width, at / scan.picture.shape.row_size())
+    if close_ups.areas.any(area => area.left <= x < area.right and area.top <= y < area.bottom) {
+      expect error <= close_ups.limit
+    }
   }
 }
 
@@ -55,8 +62,8 @@ test "the limit is met however wrong the repeat is" (
 ) {
   shape = Shape { width: side, height: 18, channels }
   scan = Scan { picture: noise(shape, seed), details: Details {} }
-  coded = CodedRepeat.of(wild_repeat(shape, layout, warp, seed), limits.0)
-  expect_restored(file_with(scan, coded, limits.1), scan, limits.1)
+  repeat = CodedRepeat.of(wild_repeat(shape, layout, warp, seed), limits.0)
+  expect_restored(file_with(scan, repeat, limits.1), scan, limits.1)
 }
 
 test "a forged file with a right checksum is refused, or still shows the same cloth" (
@@ -200,24 +207,44 @@ test "a scan with no alpha has its limit stored as every release can read it" (l
   expect unpack(encode(scan_of(picture), limit)).whole.limit == limit
 }
 
+type Corners = List<[u8; 4]> where it.size <= 8
+
+fn close_ups_in(shape: Shape, corners: Corners, limit: Limit) -> CloseUps {
+  areas = corners.map(corner => {
+    (x, y) = (Int(corner[0]) % shape.width, Int(corner[1]) % shape.height)
+    (other_x, other_y) = (Int(corner[2]) % shape.width, Int(corner[3]) % shape.height)
+    Area {
+      left: min(x, other_x),
+      top: min(y, other_y),
+      right: max(x, other_x) + 1,
+      bottom: max(y, other_y) + 1,
+    }
+  })
+
+  CloseUps { areas, limit }
+}
+
 test "a fitted file is that of a limit that just fits, or else the worst limit's is too large" (
   side: SmallSide,
   channels: Channels,
   worst: Limit,
   near: Limit,
   spare: i8,
+  corners: Corners,
+  sharp: Limit,
 ) {
   scan = scan_of(noise(Shape { width: side, height: 7, channels }, 1))
-  most = max(encode(scan, near).size + spare / 32, 1)
-  file = encode_to_fit(scan, worst, most) catch refused {
-    expect refused == DoesNotFit { limit: worst, bytes: encode(scan, worst).size }
+  close_ups = close_ups_in(scan.picture.shape, corners, sharp)
+  most = max(encode(scan, near, close_ups).size + spare / 32, 1)
+  file = encode_to_fit(scan, worst, most, close_ups) catch refused {
+    expect refused == DoesNotFit { limit: worst, bytes: encode(scan, worst, close_ups).size }
     expect refused.bytes > most
     return
   }
 
   limit = unpack(file).whole.color_limit()
-  expect file.size <= most and limit <= worst and file == encode(scan, limit)
-  expect limit == 0 or encode(scan, limit - 1).size > most
+  expect file.size <= most and limit <= worst and file == encode(scan, limit, close_ups)
+  expect limit == 0 or encode(scan, limit - 1, close_ups).size > most
 }
 
 test "a close-up's piece is restored in its place" {
@@ -231,4 +258,48 @@ test "a close-up's piece is restored in its place" {
 
   file = pack(Stored { whole, close_ups: [close_up] })
   expect restore(file).picture.samples == [0, 0, 0, 0, 1, 2, 0, 3, 4]
+}
+
+test "close-ups meet their limit, cost no more than they do alone, and leave the whole as it was" (
+  width: SmallSide,
+  height: SmallSide,
+  channels: Channels,
+  details: Details,
+  limit: Limit,
+  corners: Corners,
+  sharp: Limit,
+) {
+  scan = Scan { picture: noise(Shape { width, height, channels }, 1), details }
+  close_ups = close_ups_in(scan.picture.shape, corners, sharp)
+  (file, plain) = (encode(scan, limit, close_ups), encode(scan, limit))
+  expect_restored(file, scan, limit, close_ups)
+  stored = unpack(file)
+  expect stored.whole == unpack(plain).whole
+  expect stored.close_ups.map(close_up => close_up.area) == close_ups.areas
+  expect stored.close_ups.all(close_up => stored.limit_of(close_up) == min(limit, sharp))
+  alone = close_ups.areas.sum(area => encode(scan_of(scan.picture.cropped(area)), sharp).size + 16)
+  expect file.size <= plain.size + alone
+}
+
+test "a close-up uses a repeat of its own, but only if that saves bytes" {
+  scan = scan_of(Cloth { stretch: 1.0, noise: 2 }.picture())
+  large = Area { left: 10, top: 5, right: 150, bottom: 120 }
+  small = Area { left: 60, top: 50, right: 80, bottom: 70 }
+  file = encode(scan, 12, CloseUps { areas: [large, small] })
+  expect_restored(file, scan, 12, CloseUps { areas: [large, small] })
+  expect unpack(file).close_ups.map(close_up => close_up.piece?.repeat is none) == [false, true]
+  close_ups = [large, small].map(area => {
+    CodedCloseUp { area, piece: coded_with(scan_of(scan.picture.cropped(area)), none, 2) }
+  })
+
+  expect file.size < pack(Stored { whole: coded_with(scan, none, 12), close_ups }).size
+}
+
+test "the final check refuses a close-up that's looser than was asked" {
+  scan = scan_of(noise(Shape { width: 6, height: 4, channels: 1 }, 1))
+  close_ups = CloseUps { areas: [Area { left: 1, top: 1, right: 5, bottom: 3 }], limit: 5 }
+  file = encode(scan, 9, close_ups)
+  expect restores(file, scan, 9, close_ups)
+  expect not restores(file, scan, 9, CloseUps { ..close_ups, limit: 1 })
+  expect not restores(encode(scan, 9), scan, 9, close_ups)
 }

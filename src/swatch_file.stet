@@ -24,6 +24,8 @@ pub Contents is Bytes { is_saved = true }
 
 pub fn Contents.color_limit(self) -> Limit { Limits.from_stored(@limit).color }
 
+pub fn Contents.byte_count(self) -> Size { bytes.encode(self).size }
+
 pub const max_close_ups = 8
 
 // The piece is the area, coded alone. There's none if the whole swatch is sharp enough.
