@@ -5,6 +5,7 @@ import sockets
 import system
 import tasks
 import ./bands
+import ./close_up { CloseUps, Place, Refused, usual_close_up_limit }
 import ./damage { Damage }
 import ./distance { Distance }
 import ./file_size { FileSize }
@@ -17,7 +18,7 @@ import ./repeat { Loom }
 import ./sheet { Dpi, Impossible, Request }
 import ./summary
 import ./swatch { DoesNotFit }
-import ./swatch_file { Megapixels, Stored, TooLarge, usual_megapixels }
+import ./swatch_file { Megapixels, Stored, TooLarge, max_close_ups, usual_megapixels }
 
 // Stores a scan of cloth as one clean repeat, a gentle warp and the places where the cloth differs.
 type Command =
@@ -29,11 +30,20 @@ type Command =
 data Encode {
   // the largest error in any gray or color channel, from 0 to 255: 4 by default, or 16 with a size
   limit: Limit?,
-  max_size: FileSize?,  // choose a limit, up to --limit, whose file fits in a size such as 2MB
-}
+  max_size: FileSize?,     // choose a limit, up to --limit, whose file fits in a size such as 2MB
+  close_up: Places,        // keep an area sharp, such as 10mm,20mm,15mm,10mm from the top left
+  close_up_limit: Limit?,  // the largest error in a close-up, 2 by default
+} where close_up_limit is none or not close_up.is_empty(), "--close-up-limit needs a --close-up"
+
+type Places = List<Place> where it.size <= max_close_ups, "can be given up to eight times"
 
 fn Encode.worst_limit(self) -> Limit {
   @limit else if @max_size is none { 4 } else { 16 }
+}
+
+fn Encode.close_ups(self, scan: Scan) -> CloseUps {
+  limit = @close_up_limit else usual_close_up_limit
+  CloseUps.at(@close_up, limit, scan.picture.shape, scan.details.scale)
 }
 
 data Restore {
@@ -51,7 +61,14 @@ data Length {
 }
 
 Command is cli.Cli
-Encode is cli.Cli { limit as "-l --limit LEVELS", max_size as "--max-size SIZE" }
+
+Encode is cli.Cli {
+  limit as "-l --limit LEVELS"
+  max_size as "--max-size SIZE"
+  close_up as "--close-up LEFT,TOP,WIDTH,HEIGHT"
+  close_up_limit as "--close-up-limit LEVELS"
+}
+
 Restore is cli.Cli
 Length is cli.Cli { length as "--length DISTANCE", width as "--width DISTANCE" }
 
@@ -77,12 +94,16 @@ spec fn is_apart_from_inputs(output: Path) -> Bool {
 }
 
 fn encode(input: Path, output: Path, options: Encode) {
-  // What's saved is the file for the scan that was read, at a limit that was accepted.
+  // What's saved is the file for the scan that was read, at a limit that was accepted, and with
+  // the close-ups that were asked for.
   claim before io.save(_, file, _) {
     any io.read(path, _) returned png {
       path == input
         and reader.read(png) returns scan
-        and any limit in 0..=options.worst_limit() { swatch.restores(file, scan, limit) }
+        and options.close_ups(scan) returns close_ups
+        and any limit in 0..=options.worst_limit() {
+          swatch.restores(file, scan, limit, close_ups) and swatch.records(file, limit, close_ups)
+        }
     }
   }
 
@@ -102,8 +123,9 @@ fn encode(input: Path, output: Path, options: Encode) {
 }
 
 fn encoded(scan: Scan, options: Encode) -> List<u8> {
-  most = options.max_size else return swatch.encode(scan, options.worst_limit())
-  swatch.encode_to_fit(scan, options.worst_limit(), most.bytes)
+  (limit, close_ups) = (options.worst_limit(), options.close_ups(scan))
+  most = options.max_size else return swatch.encode(scan, limit, close_ups)
+  swatch.encode_to_fit(scan, limit, most.bytes, close_ups)
 }
 
 fn restore(input: Path, output: Path, allowed: Megapixels) {
@@ -229,6 +251,7 @@ fn main() -> u8 {
       )
       DoesNotFit(worst) => io.report(1, "swatch: {input}: {describe_misfit(worst)}")
       Impossible(reason) => io.report(2, "swatch: {input}: {reason.message}")
+      Refused(area) => io.report(2, "swatch: {input}: close-up {area.number} {area.fault.message}")
       WouldOverwrite(_) => io.report(2, "swatch: {input}: the output would overwrite this input")
       io.Error(reason) => io.report(2, "swatch: {reason}")
     }

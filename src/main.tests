@@ -5,7 +5,7 @@ import server/scenarios {
 import ./cloth { Cloth, noise, paint }
 import ./coded_repeat { CodedRepeat }
 import ./grid { Grid }
-import ./picture { Area, Channels, Details, Picture, Scale, Shape, Side }
+import ./picture { Area, Channels, ColorChunk, Details, Picture, Scale, Shape, Side }
 import ./repeat { Layout, Step }
 import ./search/lid { find_border }
 import ./swatch_file { CodedCloseUp, Contents }
@@ -422,5 +422,110 @@ test "a malformed size is refused before the scan is read" with scenarios {
     result = run_command("encode note.txt glen.swatch --max-size {each("2000000", "0.5B", "2GB")}")
     expect result.exit_code == 2 and result.stdout == "" and result.stderr.contains("--max-size")
     expect read_file_bytes("glen.swatch") is none
+  })
+}
+
+// The largest error in an area, in its colors and in its alpha.
+fn errors_in(
+  restored: Picture,
+  scan: Picture,
+  left: Int,
+  top: Int,
+  width: Int,
+  height: Int,
+) -> (Int, Int) {
+  var color = 0, alpha = 0
+  for at, sample in scan.samples {
+    (x, y) = (at / 4 % scan.shape.width, at / 4 / scan.shape.width)
+    if not (left <= x < left + width and top <= y < top + height) { continue }
+    error = (Int(restored.samples[at]) - Int(sample)).abs()
+    if at % 4 == 3 { alpha = max(alpha, error) } else { color = max(color, error) }
+  }
+
+  (color, alpha)
+}
+
+fn oblong_noise() -> Scan {
+  Scan {
+    picture: noise(Shape { width: 400, height: 500, channels: 4 }, 1),
+    details: Details {
+      scale: Scale { across: 11811, down: 23622, is_metric: true },
+      color_chunks: [ColorChunk { kind: :srgb, body: [0] }],
+    },
+  }
+}
+
+test "a close-up meets its own limit, or the swatch's if that's lower" with scenarios {
+  scan = oblong_noise()
+  with_scan(scan, () => {
+    (options, limit, sharp) =
+      each(("--limit 8 --close-up-limit 0", 8, 0), ("--limit 8", 8, 2), ("--limit 1", 1, 1))
+
+    encoded = run_command("encode scan.png a.swatch --close-up 1in,0.5in,0.25in,0.25in {options}")
+    lines = encoded.stdout.lines()
+    expect lines.size == 6 and lines[2].starts_with("limit:   {limit} level")
+    expect lines[3] == "close-up 1: 75 x 150 at 300, 300, limit {sharp}"
+    expect run_command("info a.swatch") == encoded
+    expect run_command("restore a.swatch a.png") == CommandResult {}
+    restored = reader.read(saved("a.png")).picture
+    expect errors_in(restored, scan.picture, 300, 300, 75, 150) == (sharp, 0)
+    expect errors_in(restored, scan.picture, 0, 0, 400, 500) == (limit, 0)
+  })
+}
+
+test "a size is fitted with its close-ups, and never loosens them" with scenarios {
+  with_scan(rough_scan(), () => {
+    marks = "--close-up 1mm,2mm,1.5mm,1mm --close-up 80px,0px,200px,30px"
+    (tried, spare, chosen) = each((8, 0, 8), (8, -1, 9), (1, 0, 1))
+    _ = run_command("encode scan.png a.swatch --limit {tried} {marks}")
+    size = saved("a.swatch").size + spare
+    fitted = run_command("encode scan.png b.swatch --max-size {size}B {marks}")
+    expect fitted == run_command("encode scan.png a.swatch --limit {chosen} {marks}")
+    expect saved("b.swatch") == saved("a.swatch") and saved("b.swatch").size <= size
+    expect fitted.stdout.lines()[3] == "close-up 1: 18 x 12 at 12, 24, limit {min(chosen, 2)}"
+    expect fitted.stdout.lines()[4] == "close-up 2: 16 x 30 at 80, 0, limit {min(chosen, 2)}"
+  })
+}
+
+test "a length is the same with close-ups as without" with scenarios {
+  with_scan(rough_scan(), () => {
+    options = "--length 100px{each("", " --mirror")}"
+    marks = "--close-up 10px,10px,30px,30px --close-up 0px,60px,96px,2px --close-up-limit 0"
+    expect run_command("encode scan.png a.swatch --limit 40").exit_code == 0
+    expect run_command("encode scan.png b.swatch --limit 40 {marks}").exit_code == 0
+    expect run_command("length a.swatch a.png {options}")
+      == run_command("length b.swatch b.png {options}")
+    expect saved("a.png") == saved("b.png")
+  })
+}
+
+test "a close-up or its limit that can't be used is refused, and nothing is written"
+    with scenarios {
+  with_scan(Scan { ..small_scan(), details: Details {} }, () => {
+    one = " --close-up 0px,0px,9px,9px"
+    (options, words) = each(
+      ("{one} --close-up 6px,0px,9px,9px", "close-up 2 has no pixel"),
+      (" --close-up 6px,0px,9px,9px --max-size 1B", "close-up 1 has no pixel"),
+      (" --close-up 0px,0px,1mm,1px", "close-up 1 needs a physical scale"),
+      (" --close-up 10mm,20mm,15mm", "--close-up"),
+      (" --close-up-limit 2", "--close-up-limit needs a --close-up"),
+      ("{one} --close-up-limit 256", "--close-up-limit"),
+      (one.repeat(9), "--close-up"),
+    )
+
+    result = run_command("encode scan.png a.swatch{options}")
+    expect result.exit_code == 2 and result.stdout == "" and result.stderr.contains(words)
+    expect read_file_bytes("a.swatch") is none
+    expect run_command("encode scan.png a.swatch{one.repeat(8)}").stdout
+      .contains("close-up 8: 6 x 3 at 0, 0, limit 2\ncoding:")
+  })
+}
+
+test "with a size and close-ups, a scan that isn't a PNG is still refused as that" with scenarios {
+  scenarios.run(main, autostart: false, () => {
+    write_file("note.txt", "Glen check, 280 g\n")
+    marks = "--close-up 0mm,0px,4cm,1.5in --close-up 9px,9px,5px,5px --close-up-limit 0"
+    expect run_command("encode note.txt glen.swatch --max-size 1.5MB {marks}")
+      == refusal(1, "note.txt: it isn't a PNG file")
   })
 }
