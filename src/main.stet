@@ -10,7 +10,7 @@ import ./damage { Damage }
 import ./distance { Distance }
 import ./file_size { FileSize }
 import ./limit { Limit }
-import ./picture { Scan }
+import ./picture { Picture, Scan }
 import ./png/reader { Unreadable }
 import ./png/writer
 import ./preview
@@ -47,6 +47,7 @@ fn Encode.close_ups(self, scan: Scan) -> CloseUps {
 }
 
 data Restore {
+  close_up: Int?,  // write just this close-up, by its number in the summary
   // refuse a larger swatch, which may not fit in memory
   max_megapixels: Megapixels = usual_megapixels,
 }
@@ -69,10 +70,11 @@ Encode is cli.Cli {
   close_up_limit as "--close-up-limit LEVELS"
 }
 
-Restore is cli.Cli
+Restore is cli.Cli { close_up as "--close-up NUMBER" }
 Length is cli.Cli { length as "--length DISTANCE", width as "--width DISTANCE" }
 
 type WouldOverwrite {}
+type NoSuchCloseUp { number: Int }
 type Abandoned {}
 
 // A file is only ever written by a save, which is all or nothing, and only once it's been seen not
@@ -128,23 +130,37 @@ fn encoded(scan: Scan, options: Encode) -> List<u8> {
   swatch.encode_to_fit(scan, limit, most.bytes, close_ups)
 }
 
-fn restore(input: Path, output: Path, allowed: Megapixels) {
+fn restore(input: Path, output: Path, options: Restore) {
   // However a file is forged, no larger picture or tile is decoded than was allowed.
-  claim before bands.decode(shape, _, _, _) { shape.width * shape.height <= allowed * 1_000_000 }
+  claim before bands.decode(shape, _, _, _) {
+    shape.width * shape.height <= options.max_megapixels * 1_000_000
+  }
 
-  // The PNG is given the restored scan's size, scale and color chunks.
+  // The PNG is given the restored scan's scale and color chunks, and its size or the close-up's.
   claim before writer.write(shape, details, _, _) {
     any read_swatch(_, _) returned stored {
-      shape == stored.whole.shape and details == stored.whole.details
+      details == stored.whole.details
+        and if options.close_up is some(number) {
+          stored.close_ups.get(number - 1) is some(close_up)
+            and shape == close_up.area.shape_in(stored.whole.shape)
+        } else {
+          shape == stored.whole.shape
+        }
     }
   }
 
   refuse_same_file(input, output)
-  stored = read_swatch(input, allowed)
-  (picture, details) = (swatch.with_close_ups(stored), stored.whole.details)
+  stored = read_swatch(input, options.max_megapixels)
+  (picture, details) = (picture_to_write(stored, options.close_up), stored.whole.details)
   save_pieces(output, add => {
     writer.write(picture.shape, details, (top, bottom) => copy picture.rows(top, bottom), add)
   })
+}
+
+fn picture_to_write(stored: Stored, close_up: Int?) -> Picture {
+  number = close_up else return swatch.with_close_ups(stored)
+  if not (1 <= number <= stored.close_ups.size) { fail NoSuchCloseUp { number } }
+  swatch.with_close_ups(stored).cropped(stored.close_ups[number - 1].area)
 }
 
 fn make_length(input: Path, output: Path, options: Length) {
@@ -221,7 +237,7 @@ fn refuse_same_file(input: Path, output: Path) {
 fn run(command: Command) {
   match command {
     :encode(scan, file, options) => encode(scan.path(), file.path(), options)
-    :restore(file, png, options) => restore(file.path(), png.path(), options.max_megapixels)
+    :restore(file, png, options) => restore(file.path(), png.path(), options)
     :length(file, png, options) => make_length(file.path(), png.path(), options)
     :info(file) => print_summary(io.read(file.path()))
   }
@@ -252,6 +268,7 @@ fn main() -> u8 {
       DoesNotFit(worst) => io.report(1, "swatch: {input}: {describe_misfit(worst)}")
       Impossible(reason) => io.report(2, "swatch: {input}: {reason.message}")
       Refused(area) => io.report(2, "swatch: {input}: close-up {area.number} {area.fault.message}")
+      NoSuchCloseUp(asked) => io.report(2, "swatch: {input}: it has no close-up {asked.number}")
       WouldOverwrite(_) => io.report(2, "swatch: {input}: the output would overwrite this input")
       io.Error(reason) => io.report(2, "swatch: {reason}")
     }

@@ -5,7 +5,7 @@ import server/scenarios {
 import ./cloth { Cloth, noise, paint }
 import ./coded_repeat { CodedRepeat }
 import ./grid { Grid }
-import ./picture { Area, Channels, ColorChunk, Details, Picture, Scale, Shape, Side }
+import ./picture { Area, Channels, ColorChunk, Details, Scale, Shape, Side }
 import ./repeat { Layout, Step }
 import ./search/lid { find_border }
 import ./swatch_file { CodedCloseUp, Contents }
@@ -121,7 +121,7 @@ test "a bad input is refused, and nothing is written" with scenarios {
 
 test "an input is never overwritten" with scenarios {
   with_scan(small_scan(), () => {
-    command = each("encode", "restore", "length --length 1px")
+    command = each("encode", "restore", "restore --close-up 1", "length --length 1px")
     expect run_command("{command} scan.png ./scan.png")
       == refusal(2, "scan.png: the output would overwrite this input")
     expect saved("scan.png") == png_of(small_scan())
@@ -527,5 +527,54 @@ test "with a size and close-ups, a scan that isn't a PNG is still refused as tha
     marks = "--close-up 0mm,0px,4cm,1.5in --close-up 9px,9px,5px,5px --close-up-limit 0"
     expect run_command("encode note.txt glen.swatch --max-size 1.5MB {marks}")
       == refusal(1, "note.txt: it isn't a PNG file")
+  })
+}
+
+test "restore --close-up writes that area of the restored swatch, with its scale and colors"
+    with scenarios {
+  scan = Scan { ..rough_scan(), details: oblong_noise().details }
+  with_scan(scan, () => {
+    marks = "--close-up 10px,20px,50px,30px --close-up 40px,0px,200px,25px"
+    expect run_command("encode scan.png a.swatch {marks} --limit {each(1, 9)}").exit_code == 0
+    (number, area) = each(
+      (1, Area { left: 10, top: 20, right: 60, bottom: 50 }),
+      (2, Area { left: 40, top: 0, right: 96, bottom: 25 }),
+    )
+
+    expect run_command("restore a.swatch a.png") == CommandResult {}
+    expect run_command("restore a.swatch b.png --close-up {number}") == CommandResult {}
+    expect reader.read(saved("b.png"))
+      == Scan { ..scan, picture: reader.read(saved("a.png")).picture.cropped(area) }
+  })
+}
+
+test "a close-up that the file doesn't have is refused" with scenarios {
+  with_scan(small_scan(), () => {
+    one = " --close-up 0px,0px,2px,2px"
+    (marks, number) = each(("", 1), (one, 2), (one, 0), (one, -1), (one, Int.min_value()))
+    expect run_command("encode scan.png a.swatch{marks}").exit_code == 0
+    expect run_command("restore a.swatch a.png --close-up {number}")
+      == refusal(2, "a.swatch: it has no close-up {number}")
+    expect read_file_bytes("a.png") is none
+  })
+}
+
+test "a close-up of a file that's damaged or too large is refused" with scenarios {
+  close_up = CodedCloseUp { area: Area { left: 0, top: 0, right: 1, bottom: 1 }, piece: none }
+  scenarios.run(main, autostart: false, () => {
+    (file, expected) = each(
+      (
+        copy "SWATCH but cut short\n".bytes,
+        refusal(1, "a.swatch: the swatch file is damaged or incomplete"),
+      ),
+      (
+        swatch_file.pack(Stored { whole: forged_contents(15_000, 10_001), close_ups: [close_up] }),
+        too_large(151),
+      ),
+    )
+
+    write_file("a.swatch", file)
+    expect run_command("restore a.swatch a.png --close-up 1") == expected
+    expect read_file_bytes("a.png") is none
   })
 }

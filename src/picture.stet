@@ -49,6 +49,11 @@ pub fn Area.is_inside(self, shape: Shape) -> Bool {
   0 <= @left < @right <= shape.width and 0 <= @top < @bottom <= shape.height
 }
 
+// Its shape as a piece of a picture.
+pub fn Area.shape_in(self, whole: Shape) -> Shape {
+  Shape { ..whole, width: @width(), height: @height() }
+}
+
 pub fn Picture.cropped(self, area: Area) -> Picture {
   channels = @shape.channels
   var samples = List<u8>()
@@ -56,7 +61,7 @@ pub fn Picture.cropped(self, area: Area) -> Picture {
     samples.extend(@rows(y, y + 1)[area.left * channels..area.right * channels])
   }
 
-  Picture { shape: Shape { width: area.width(), height: area.height(), channels }, samples }
+  Picture { shape: area.shape_in(@shape), samples }
 }
 
 // Replaces an area with a piece of the same size.

@@ -34,7 +34,7 @@ pub data CodedCloseUp { area: Area, piece: Contents? }
 fn CodedCloseUp.fits(self, whole: Shape) -> Bool {
   if not @area.is_inside(whole) { return false }
   piece = @piece else return true
-  piece.shape == Shape { ..whole, width: @area.width(), height: @area.height() }
+  piece.shape == @area.shape_in(whole)
 }
 
 data Appendix { close_ups: List<CodedCloseUp> } where 1 <= close_ups.size <= max_close_ups
