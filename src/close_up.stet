@@ -1,6 +1,8 @@
 // The areas of a scan that have to stay sharp.
+part proofs/close_up
+
 import ./distance { Offset }
-import ./limit { Limit, Limits }
+import ./limit { Limit, Limits, meets_limits }
 import ./picture { Area, Picture, Scale, Shape }
 import ./swatch_file { max_close_ups }
 
@@ -77,14 +79,25 @@ fn span(start: Offset, extent: Offset, pixels_per_meter: u32?, side: Int) -> (In
 // Whether the area is in both pictures, and each of its pixels is within the limit, with the same
 // alpha.
 pub fn is_sharp(restored: Picture, scan: Picture, area: Area, limit: Limit) -> Bool {
-  channels = scan.shape.channels
+  claim result == (area.is_inside(scan.shape) and meets_limit_in(restored, scan, area, limit))
+
+  if restored.shape != scan.shape or not area.is_inside(scan.shape) { return false }
+  (channels, row_size) = (scan.shape.channels, scan.shape.row_size())
   limits = Limits(limit, channels)
-  restored.shape == scan.shape and area.is_inside(scan.shape) and every y in area.top..area.bottom {
-    every x in area.left..area.right {
-      every channel in 0..channels {
-        (restored.sample(x, y, channel) - scan.sample(x, y, channel)).abs()
-          <= limits.at(channel, channels)
-      }
+  every y in area.top..area.bottom {
+    every k in area.left * channels..area.right * channels {
+      (Int(restored.samples[y * row_size + k]) - Int(scan.samples[y * row_size + k])).abs()
+        <= limits.at(k % channels, channels)
+    }
+  }
+}
+
+pub spec fn meets_limit_in(restored: Picture, scan: Picture, area: Area, limit: Limit) -> Bool {
+  channels = scan.shape.channels
+  restored.shape == scan.shape and every y in area.top..area.bottom {
+    every k in area.left * channels..area.right * channels {
+      (restored.in_row(y, k) - scan.in_row(y, k)).abs()
+        <= Limits(limit, channels).at(k % channels, channels)
     }
   }
 }

@@ -24,10 +24,9 @@ pub fn Picture.rows(self, top: Int, bottom: Int) -> [u8] {
   @samples[top * @shape.row_size()..bottom * @shape.row_size()]
 }
 
-pub fn Picture.sample(self, x: Int, y: Int, channel: Int) -> Int {
-  require 0 <= x < @shape.width, 0 <= y < @shape.height, 0 <= channel < @shape.channels
-
-  @samples[y * @shape.row_size() + x * @shape.channels + channel]
+// The sample that's `k` along row `y`.
+pub spec fn Picture.in_row(self, y: Int, k: Int) -> Int {
+  @samples.get(y * @shape.row_size() + k) else 0
 }
 
 // One channel of the pixel at `x` in a row.
@@ -55,21 +54,69 @@ pub fn Area.shape_in(self, whole: Shape) -> Shape {
 }
 
 pub fn Picture.cropped(self, area: Area) -> Picture {
+  require area.is_inside(@shape)
+  claim result.is_cropped_from(self, area)
+
   channels = @shape.channels
   var samples = List<u8>()
   for y in area.top..area.bottom {
+    invariant samples.size == (y - area.top) * area.shape_in(@shape).row_size()
+    invariant every row in 0..y - area.top {
+      every k in 0..area.shape_in(@shape).row_size() {
+        samples.get(row * area.shape_in(@shape).row_size() + k) is some(sample)
+          and sample == @in_row(area.top + row, area.left * channels + k)
+      }
+    }
+
     samples.extend(@rows(y, y + 1)[area.left * channels..area.right * channels])
   }
 
   Picture { shape: area.shape_in(@shape), samples }
 }
 
+pub spec fn Picture.is_cropped_from(self, whole: Picture, area: Area) -> Bool {
+  area.is_inside(whole.shape)
+    and @shape == area.shape_in(whole.shape)
+    and every y in 0..@shape.height {
+      every k in 0..@shape.row_size() {
+        @in_row(y, k) == whole.in_row(area.top + y, area.left * @shape.channels + k)
+      }
+    }
+}
+
 // Replaces an area with a piece of the same size.
 pub fn Picture.paste(edit self, area: Area, piece: Picture) {
+  require area.is_inside(@shape), piece.shape == area.shape_in(@shape)
+  claim never panics
+  claim @shape == old @shape and @has_pasted(old self, area, piece, area.bottom)
+
   for y in area.top..area.bottom {
+    invariant @shape == old @shape and @has_pasted(old self, area, piece, y)
+
     start = y * @shape.row_size() + area.left * @shape.channels
     row = piece.rows(y - area.top, y - area.top + 1)
     @samples[start..start + row.size].copy_from(row)
+  }
+}
+
+// Whether it's the picture from before, but with the piece in the area's rows above `bottom`.
+pub spec fn Picture.has_pasted(
+  self,
+  before: Picture,
+  area: Area,
+  piece: Picture,
+  bottom: Int,
+) -> Bool {
+  (start, end) = (area.left * @shape.channels, area.right * @shape.channels)
+  every y in 0..@shape.height {
+    every k in 0..@shape.row_size() {
+      @in_row(y, k)
+        == if area.top <= y < bottom and start <= k < end {
+          piece.in_row(y - area.top, k - start)
+        } else {
+          before.in_row(y, k)
+        }
+    }
   }
 }
 

@@ -1,6 +1,11 @@
 // Turns a scan into a swatch file, and back.
+part proofs/swatch
+
 import ./bands
-import ./close_up { CloseUps, is_sharp }
+import ./close_up {
+  CloseUps, all_of, is_piece_of, is_sharp, meets_limit, meets_limit_in, pieces_meet_limit,
+  rows_add_up, rows_meet_limit,
+}
 import ./coded_repeat { CodedRepeat }
 import ./limit { Limit, Limits, is_within, meets_limits }
 import ./page { limits_hold_on_any_page, looks_within }
@@ -18,10 +23,12 @@ pub fn encode(scan: Scan, limit: Limit, close_ups: CloseUps = CloseUps {}) -> Li
   // Whatever page it's shown on, no pixel looks further from the scan's than the limit.
   claim restore(result) returns restored and looks_within(restored.picture, scan.picture, limit)
 
-  // The file is the directly coded one, unless it's smaller than that.
-  claim unpack(result) returns stored and {
-    direct = pack(Stored { ..stored, whole: coded_with(scan, none, limit) })
-    result == direct or result.size < direct.size
+  // The file is the directly coded one, unless it's smaller than that. `coded` claims the same of
+  // each close-up's piece.
+  claim if unpack(result) returns stored {
+    if pack(Stored { ..stored, whole: coded_with(scan, none, limit) }) returns direct {
+      result == direct or result.size < direct.size
+    }
   }
 
   // So a file that's fitted to a size is one that this makes.
@@ -64,9 +71,19 @@ pub fn encode_to_fit(
   // The pieces are the same at every limit that needs them, so they're only coded once.
   sharp = coded_close_ups(scan.picture, worst, close_ups)
 
-  // The file just below `low` is too large, and the one at `high` fits, once they've been tried.
   var low = 0, too_many: Size = 0, high = worst + 1, fitting = List<u8>()
   while low < high {
+    // The file just below `low` is too large, and the one at `high` fits, once they've been tried.
+    invariant 0 <= low <= high <= worst + 1
+    invariant low == 0
+      or (file_at(scan, low - 1, close_ups) returns _
+        and file_at(scan, low - 1, close_ups).size == too_many
+        and too_many > max_bytes)
+    invariant high > worst
+      or (file_at(scan, high, close_ups) returns _
+        and file_at(scan, high, close_ups) == fitting
+        and fitting.size <= max_bytes)
+
     limit = (low + high) / 2
     needed = if close_ups.limit < limit {
       sharp
@@ -92,21 +109,31 @@ fn file_at(scan: Scan, limit: Limit, close_ups: CloseUps) -> List<u8> {
 
   // So `check` never fails.
   claim restores(result, scan, limit, close_ups) and records(result, limit, close_ups)
+  claim unpack(result) returns held and held.whole == coded(scan, limit)
 
-  pack(Stored {
+  stored = Stored {
     whole: coded(scan, limit),
     close_ups: coded_close_ups(scan.picture, limit, close_ups),
-  })
+  }
+
+  proof close_ups_restore(stored, scan.picture, limit, close_ups)
+  pack(stored)
 }
 
 // This is proved to pass. It stays, since a fault in the machine would reach a customer unseen.
 fn check(file: [u8], scan: Scan, limit: Limit, close_ups: CloseUps) {
-  proved require restores(file, scan, limit, close_ups)
-
   if not restores(file, scan, limit, close_ups) { panic("the coded swatch doesn't match the scan") }
 }
 
 pub fn restores(file: [u8], scan: Scan, limit: Limit, close_ups: CloseUps = CloseUps {}) -> Bool {
+  claim result
+    == (restore(file) returns restored
+      and is_faithful(restored, scan, limit)
+      and every area in close_ups.areas {
+        area.is_inside(scan.picture.shape)
+          and meets_limit_in(restored.picture, scan.picture, area, min(close_ups.limit, limit))
+      })
+
   restored = restore(file) catch _ { return false }
   is_faithful(restored, scan, limit) and close_ups.areas.all(area => {
     is_sharp(restored.picture, scan.picture, area, min(close_ups.limit, limit))
@@ -145,6 +172,7 @@ fn is_faithful(restored: Scan, scan: Scan, limit: Limit) -> Bool {
 // other way round, so each can choose by itself whether a repeat saves any.
 fn coded_close_ups(picture: Picture, limit: Limit, close_ups: CloseUps) -> List<CodedCloseUp> {
   require close_ups.are_inside(picture.shape)
+  claim are_coded(result, picture, limit, close_ups)
 
   if limit <= close_ups.limit {
     return close_ups.areas.map(area => CodedCloseUp { area, piece: none })
@@ -155,13 +183,17 @@ fn coded_close_ups(picture: Picture, limit: Limit, close_ups: CloseUps) -> List<
 
 fn sharp_close_up(picture: Picture, area: Area, limit: Limit) -> CodedCloseUp {
   require area.is_inside(picture.shape)
+  claim result.area == area and has_sharp_piece(result, picture, limit)
 
   alone = Scan { picture: picture.cropped(area), details: Details {} }
-  CodedCloseUp { area, piece: coded(alone, limit) }
+  piece = coded(alone, limit)
+  proof pieces_meet_limit(picture, alone.picture, area, limit)
+  CodedCloseUp { area, piece }
 }
 
 // Codes the scan in full both ways, and uses the repeat only if that saves bytes.
 fn coded(scan: Scan, limit: Limit) -> Contents {
+  claim is_coding_of(result, scan.picture, limit) and result.details == scan.details
   claim result == coded_with(scan, none, limit)
     or result.byte_count() < coded_with(scan, none, limit).byte_count()
 
@@ -175,8 +207,7 @@ fn coded(scan: Scan, limit: Limit) -> Contents {
 // Codes the scan against a repeat, or directly if there's none.
 fn coded_with(scan: Scan, coded_repeat: CodedRepeat?, limit: Limit) -> Contents {
   // Whatever the repeat is, the contents restore to the scan. This doesn't rest on `check`.
-  claim picture_of(result) returns picture
-    and is_faithful(Scan { picture, details: result.details }, scan, limit)
+  claim is_coding_of(result, scan.picture, limit) and result.details == scan.details
 
   shape = scan.picture.shape
   repeat = coded_repeat?.as_restored(shape)
@@ -207,8 +238,26 @@ pub fn with_close_ups(stored: Stored) -> Picture {
   claim terminates
   claim if succeeds { result.shape == stored.whole.shape }
 
+  // A piece leaves no pixel further from the scan than the piece's own limit, even over another.
+  claim every scan: Picture {
+    every sharp: Limit {
+      if has_sharp_pieces(stored, scan, sharp) {
+        succeeds and is_sharp_so_far(result, stored, stored.close_ups.size, scan, sharp)
+      }
+    }
+  }
+
   var picture = picture_of(stored.whole)
-  for close_up in stored.close_ups {
+  for at, close_up in stored.close_ups {
+    invariant picture.shape == stored.whole.shape
+    invariant every scan: Picture {
+      every sharp: Limit {
+        if has_sharp_pieces(stored, scan, sharp) {
+          is_sharp_so_far(picture, stored, at, scan, sharp)
+        }
+      }
+    }
+
     if close_up.piece is some(piece) { picture.paste(close_up.area, picture_of(piece)) }
   }
 

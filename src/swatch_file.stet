@@ -52,15 +52,19 @@ pub fn Stored.limit_of(self, close_up: CodedCloseUp) -> Limit {
 pub fn pack(stored: Stored) -> List<u8> {
   claim never panics
   claim unpack(result) == stored
+  claim result.size
+    == signature.size + stored.whole.byte_count() + appendix_of(stored.close_ups).size + 4
 
-  var body = bytes.encode(stored.whole)
-  if not stored.close_ups.is_empty() {
-    bytes.encode_to(Appendix { close_ups: stored.close_ups }, edit body)
-  }
-
+  body = bytes.encode(stored.whole) + appendix_of(stored.close_ups)
   file = concat([signature, body, crc.crc32(0, body).le_bytes()])
   prove file[signature.size..file.size - 4] == body
   file
+}
+
+fn appendix_of(close_ups: [CodedCloseUp]) -> List<u8> {
+  require close_ups.size <= max_close_ups
+
+  if close_ups.is_empty() { [] } else { bytes.encode(Appendix { close_ups: copy close_ups }) }
 }
 
 pub fn unpack(file: [u8]) -> Stored fails Damage {
@@ -105,9 +109,18 @@ pub data TooLarge { megapixels: Int }
 pub fn Stored.refuse_over(self, allowed: Megapixels) {
   claim fails == (@whole.shape.width * @whole.shape.height + @tile_pixels() > allowed * 1_000_000)
   claim fails == (allowed < @megapixels())
+  claim if succeeds {
+    @whole.is_at_most(allowed) and every close_up in @close_ups {
+      if close_up.piece is some(piece) { piece.is_at_most(allowed) }
+    }
+  }
 
   megapixels = @megapixels()
   if megapixels > allowed { fail TooLarge { megapixels } }
+}
+
+pub spec fn Contents.is_at_most(self, allowed: Megapixels) -> Bool {
+  @shape.width * @shape.height + @tile_pixels() <= allowed * 1_000_000
 }
 
 // The least that has to be allowed for the file to be let in.
@@ -116,6 +129,11 @@ pub fn Stored.megapixels(self) -> Megapixels {
 }
 
 fn Stored.tile_pixels(self) -> Size {
+  claim @whole.tile_pixels() <= result <= 1 << 40
+  claim every close_up in @close_ups {
+    if close_up.piece is some(piece) { piece.tile_pixels() <= result }
+  }
+
   var most = @whole.tile_pixels()
   for close_up in @close_ups {
     if close_up.piece is some(piece) { most = max(most, piece.tile_pixels()) }
