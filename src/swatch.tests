@@ -303,3 +303,24 @@ test "the final check refuses a close-up that's looser than was asked" {
   expect not restores(file, scan, 9, CloseUps { ..close_ups, limit: 1 })
   expect not restores(encode(scan, 9), scan, 9, close_ups)
 }
+
+// The first release that had close-ups made this. They overlap, and the first has its own repeat.
+const two_close_ups: [u8] = embed "golden/close-ups.swatch"
+
+test "a file with close-ups is still restored to the same pixels" {
+  expect unpack(two_close_ups).close_ups[0].piece?.repeat is not none
+  expect crc.crc32(0, restore(two_close_ups).picture.samples) == 0xc0b25d39
+}
+
+test "a file with no close-ups has the bytes that it had before there were any" {
+  (channels, size, checksum) = each((3, 104, 0x687c9489), (4, 130, 0x34cb50b6))
+  shape = Shape { width: 6, height: 3, channels }
+  scan = Scan {
+    picture: Picture { shape, samples: List.filled_by(18 * channels, at => u8(at * at % 251)) },
+    details: Details { scale: Scale { across: 11811, down: 11811, is_metric: true } },
+  }
+
+  file = encode(scan, 4)
+  expect file.size == size and crc.crc32(0, file[..size - 4]) == checksum
+  expect pack(unpack(exact_alpha)) == exact_alpha
+}

@@ -26,6 +26,15 @@ def each_command(rows, channels):
     return message
 
 
+def sharp_throughout(rows):
+    """Gives a gray scan eight close-ups of all of it."""
+    plain_png.write("scan.png", rows, 1, SCALE, level=1)
+    marks = ["--close-up", "0m,0m,50m,50m"] * 8
+    run("encode", "scan.png", "scan.swatch", "--close-up-limit", "0", *marks)
+    run("restore", "scan.swatch", "restored.png", "--close-up", "8")
+    assert plain_png.read_rows("restored.png") == rows
+
+
 def flawed_design(width, height):
     tile = [(rng.randbytes(3 * 211) * (width // 211 + 1))[:3 * width] for _ in range(190)]
     rows = [tile[y % 190] for y in range(height)]
@@ -56,3 +65,4 @@ if __name__ == "__main__":
     flawed_design(2362, 3543)
     assert "no repeat" in each_command([rng.randbytes(1 << 20) for _ in range(2)], 1)
     assert "no repeat" in each_command([rng.randbytes(2) for _ in range(1 << 20)], 1)
+    sharp_throughout([rng.randbytes(1 << 20)])
