@@ -4,7 +4,7 @@ part proofs/swatch
 import ./bands
 import ./close_up {
   CloseUps, all_of, is_piece_of, is_sharp, meets_limit, meets_limit_in, pieces_meet_limit,
-  rows_add_up, rows_meet_limit,
+  rows_add_up,
 }
 import ./coded_repeat { CodedRepeat }
 import ./limit { Limit, Limits, is_within, meets_limits }
@@ -249,7 +249,6 @@ pub fn with_close_ups(stored: Stored) -> Picture {
 
   var picture = picture_of(stored.whole)
   for at, close_up in stored.close_ups {
-    invariant picture.shape == stored.whole.shape
     invariant every scan: Picture {
       every sharp: Limit {
         if has_sharp_pieces(stored, scan, sharp) {

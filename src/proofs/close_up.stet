@@ -11,20 +11,6 @@ pub spec fn meets_limit(restored: Picture, scan: Picture, limit: Limit) -> Bool 
     and meets_limits(restored.samples, scan.samples, channels, Limits(limit, channels))
 }
 
-pub proof fn rows_meet_limit(restored: Picture, scan: Picture, limit: Limit) {
-  require meets_limit(restored, scan, limit)
-  claim meets_limit_in(restored, scan, all_of(scan.shape), limit)
-
-  (channels, row_size) = (scan.shape.channels, scan.shape.row_size())
-  prove every y in 0..scan.shape.height {
-    every k in 0..row_size {
-      0 <= y * row_size + k < scan.samples.size and (y * row_size + k) % channels == k % channels
-    }
-  } by {
-    cases channels
-  }
-}
-
 pub proof fn rows_add_up(restored: Picture, scan: Picture, limit: Limit) {
   require meets_limit_in(restored, scan, all_of(scan.shape), limit)
   claim meets_limit(restored, scan, limit)
@@ -36,8 +22,6 @@ pub proof fn rows_add_up(restored: Picture, scan: Picture, limit: Limit) {
       and k % channels == at % channels
       and restored.in_row(y, k) == restored.samples[at]
       and scan.in_row(y, k) == scan.samples[at]
-  } by {
-    cases channels
   }
 }
 
@@ -56,8 +40,5 @@ pub proof fn pieces_meet_limit(scan: Picture, alone: Picture, area: Area, limit:
   require alone.is_cropped_from(scan, area)
   claim every piece: Picture {
     if meets_limit(piece, alone, limit) { is_piece_of(piece, scan, area, limit) }
-  } by {
-    rows_meet_limit(piece, alone, limit)
-    cases scan.shape.channels
   }
 }

@@ -70,7 +70,7 @@ proof fn close_ups_restore(stored: Stored, scan: Picture, limit: Limit, asked: C
     }
   }
 
-  if decoded(stored.whole) returns some(whole) { rows_meet_limit(whole, scan, limit) }
   prove has_sharp_pieces(stored, scan, min(asked.limit, limit))
+
   if with_close_ups(stored) returns restored { rows_add_up(restored, scan, limit) }
 }
