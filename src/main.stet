@@ -28,7 +28,7 @@ type Command =
   | info(swatch: cli.File)                             // describe a swatch file
 
 data Encode {
-  // the largest error in any gray or color channel, from 0 to 255: 4 by default, or 16 with a size
+  // the largest error in any gray or color channel, 4 by default or 16 with a size
   limit: Limit?,
   max_size: FileSize?,     // choose a limit, up to --limit, whose file fits in a size such as 2MB
   close_up: Places,        // keep an area sharp, such as 10mm,20mm,15mm,10mm from the top left
