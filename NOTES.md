@@ -1,7 +1,9 @@
 # Notes
 
 ## Open questions
-None.
+- **When a name tips a file over `--max-size`, should the limit rise, or the size be refused?** A name
+  mustn't change the limit, but rule 9 counts its bytes. Where the file fits without its name and not
+  with it, the limit rises for now, never past my worst, and the summary gives it.
 
 ## Rules that must always hold
 1. No pixel that my customer sees is further from my scan than the limit that the summary gives for
@@ -18,9 +20,14 @@ None.
    150 megapixels needs `--max-megapixels`.
 8. A length that I ask to have mirrored shows only my cloth and its mirror images, except that a
    border which may be the cloth's own ground stays. Cloth isn't trimmed on a doubt.
-9. My file is never larger than the size that I gave, by even a byte.
-10. A file with no close-ups has the bytes that it had before there were any. Releases from before
-    then refuse a file that has one.
+9. My file, name included, is never larger than the size that I gave, by even a byte.
+10. A file with no name has the bytes that it had before there were names. If it has no close-ups
+    either, it has those from before there were any. Releases from before then refuse a file that
+    has one.
+11. The name that my customer reads is exactly the one that I gave. A file that I didn't name shows
+    none.
+12. Naming a swatch doesn't change its limit, close-ups, pixels or lengths, except where rule 9 leaves
+    no room for the name at that limit. The name is never put in a PNG.
 
 ## Other rules
 - TIFF, and PNG with 16 bits a sample, are refused.
@@ -34,7 +41,7 @@ None.
 - A file from before alpha was kept exactly restores as it always did, alpha and all. So it and its
   lengths may be faintly see-through, until the scan is encoded again.
 - Releases from before then refuse a new file that has alpha, as malformed. They open any other
-  that has no close-ups.
+  that has no close-ups and no name.
 - Of a PNG's other chunks, only the scale and the color chunks (gAMA, cHRM, sRGB, iCCP and cICP) are
   kept. Comments, dates and Exif data are dropped.
 - The scale is read from pHYs alone, and never from sCAL or Exif data.
@@ -61,4 +68,9 @@ None.
 - A close-up in any unit but px needs the scan's scale, even for a distance of zero.
 - Close-ups that overlap each cost their own bytes. One that's no sharper than the whole swatch costs
   only the few that say where it is.
-- The summary's `coding:` and `bytes:` lines leave out the close-ups, and `file:` counts them.
+- The summary's `coding:` and `bytes:` lines leave out the close-ups and the name, and `file:` counts
+  them.
+- Whatever follows `--name` is the name, even if it starts with a dash. One that isn't UTF-8 is refused.
+- A name may be all spaces, or have invisible characters such as marks of direction. They're printed
+  as they are.
+- A file whose name `encode` would have refused is malformed.
