@@ -5,6 +5,7 @@ import server/scenarios {
 import ./cloth { Cloth, noise, paint }
 import ./coded_repeat { CodedRepeat }
 import ./grid { Grid }
+import ./name { Name }
 import ./picture { Area, Channels, ColorChunk, Details, Scale, Shape, Side }
 import ./repeat { Layout, Step }
 import ./search/lid { find_border }
@@ -576,5 +577,13 @@ test "a close-up of a file that's damaged or too large is refused" with scenario
     write_file("a.swatch", file)
     expect run_command("restore a.swatch a.png --close-up 1") == expected
     expect read_file_bytes("a.png") is none
+  })
+}
+
+test "info begins with a file's name" with scenarios {
+  scenarios.run(main, autostart: false, () => {
+    named = Stored { whole: forged_contents(6, 3), name: Name { text: " Glen  check " } }
+    write_file("a.swatch", swatch_file.pack(named))
+    expect run_command("info a.swatch").stdout.starts_with("name:     Glen  check \npixels:  6 x 3")
   })
 }

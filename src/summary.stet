@@ -26,6 +26,7 @@ pub fn describe(stored: Stored, file_size: Size) -> Text {
   lines.push("file:    {Int(file_size).with_commas()} bytes, {bits.to_fixed(3)} bits a pixel")
   needed = stored.megapixels()
   if needed > usual_megapixels { lines.push("needs:   --max-megapixels {needed}") }
+  if stored.name is some(name) { lines.insert(0, "name:    {name.text}") }
   lines.join("\n")
 }
 

@@ -1,12 +1,14 @@
 // The layout of a swatch file: a signature, the contents in Stet's binary format, and their CRC-32.
 //
-// Any close-ups come between the contents and the CRC, which covers them too. So a file with none
-// is as it always was, and an older release refuses any other for the bytes that it has left over.
+// Any close-ups, and then any name, come between the contents and the CRC, which covers them too.
+// So a file without them is as it always was, and an older release refuses what's newer than it for
+// the bytes that it has left over.
 import bytes { Bytes }
 import crc
 import ./coded_repeat { CodedRepeat }
 import ./damage { Damage }
 import ./limit { Limit, Limits, StoredLimits }
+import ./name { Name }
 import ./picture { Area, Details, Shape }
 
 const signature = "SWATCH"
@@ -37,11 +39,12 @@ fn CodedCloseUp.fits(self, whole: Shape) -> Bool {
   piece.shape == @area.shape_in(whole)
 }
 
-data Appendix { close_ups: List<CodedCloseUp> } where 1 <= close_ups.size <= max_close_ups
+// A name always follows one of these, which is the only time that it may be empty.
+data Appendix { close_ups: List<CodedCloseUp> } where close_ups.size <= max_close_ups
 
 Appendix is Bytes { is_saved = true }
 
-pub data Stored { whole: Contents, close_ups: List<CodedCloseUp> = [] }
+pub data Stored { whole: Contents, close_ups: List<CodedCloseUp> = [], name: Name? = none }
   where close_ups.size <= max_close_ups, close_ups.all(close_up => close_up.fits(whole.shape))
 
 // The limit that a close-up's pixels meet.
@@ -53,18 +56,23 @@ pub fn pack(stored: Stored) -> List<u8> {
   claim never panics
   claim unpack(result) == stored
   claim result.size
-    == signature.size + stored.whole.byte_count() + appendix_of(stored.close_ups).size + 4
+    == signature.size
+      + stored.whole.byte_count()
+      + ending_of(stored.close_ups, stored.name).size
+      + 4
 
-  body = bytes.encode(stored.whole) + appendix_of(stored.close_ups)
+  body = bytes.encode(stored.whole) + ending_of(stored.close_ups, stored.name)
   file = concat([signature, body, crc.crc32(0, body).le_bytes()])
   prove file[signature.size..file.size - 4] == body
   file
 }
 
-fn appendix_of(close_ups: [CodedCloseUp]) -> List<u8> {
+fn ending_of(close_ups: [CodedCloseUp], name: Name?) -> List<u8> {
   require close_ups.size <= max_close_ups
 
-  if close_ups.is_empty() { [] } else { bytes.encode(Appendix { close_ups: copy close_ups }) }
+  if close_ups.is_empty() and name is none { return [] }
+  appendix = bytes.encode(Appendix { close_ups: copy close_ups })
+  if name is some(given) { appendix + bytes.encode(given) } else { appendix }
 }
 
 pub fn unpack(file: [u8]) -> Stored fails Damage {
@@ -78,10 +86,12 @@ pub fn unpack(file: [u8]) -> Stored fails Damage {
   var at = 0
   whole = bytes.try_decode_at<Contents>(body, edit at) else fail Damage.malformed
   if at == body.size { return Stored { whole } }
-  appendix = body.slice(at, body.size) else fail Damage.malformed
-  Appendix { close_ups } = bytes.try_decode<Appendix>(appendix) else fail Damage.malformed
+  Appendix { close_ups } = bytes.try_decode_at<Appendix>(body, edit at) else fail Damage.malformed
   if not close_ups.all(close_up => close_up.fits(whole.shape)) { fail Damage.malformed }
-  Stored { whole, close_ups }
+  if at == body.size and not close_ups.is_empty() { return Stored { whole, close_ups } }
+  left_over = body.slice(at, body.size) else fail Damage.malformed
+  name = bytes.try_decode<Name>(left_over) else fail Damage.malformed
+  Stored { whole, close_ups, name }
 }
 
 // Changing any one byte of a good file gets it refused.
