@@ -10,6 +10,7 @@ import ./damage { Damage }
 import ./distance { Distance }
 import ./file_size { FileSize }
 import ./limit { Limit }
+import ./name { Name }
 import ./picture { Picture, Scan }
 import ./png/reader { Unreadable }
 import ./png/writer
@@ -33,9 +34,16 @@ data Encode {
   max_size: FileSize?,     // choose a limit, up to --limit, whose file fits in a size such as 2MB
   close_up: Places,        // keep an area sharp, such as 10mm,20mm,15mm,10mm from the top left
   close_up_limit: Limit?,  // the largest error in a close-up, 2 by default
-} where close_up_limit is none or not close_up.is_empty(), "--close-up-limit needs a --close-up"
+  name: cli.AnyText?,      // keep the cloth's name in the file, and begin the summary with it
+}
+  where close_up_limit is none or not close_up.is_empty(), "--close-up-limit needs a --close-up",
+    name is none or name_in(name) is not none,
+    "--name must be 1 to 200 characters of UTF-8, with no control characters"
 
 type Places = List<Place> where it.size <= max_close_ups, "can be given up to eight times"
+
+// An argument comes with some of its bytes escaped, so that's undone first.
+fn name_in(typed: cli.AnyText?) -> Name? { Name.read(system.raw_name_bytes(try typed?.text())) }
 
 fn Encode.worst_limit(self) -> Limit {
   @limit else if @max_size is none { 4 } else { 16 }
@@ -68,6 +76,7 @@ Encode is cli.Cli {
   max_size as "--max-size SIZE"
   close_up as "--close-up LEFT,TOP,WIDTH,HEIGHT"
   close_up_limit as "--close-up-limit LEVELS"
+  name as "--name NAME"
 }
 
 Restore is cli.Cli { close_up as "--close-up NUMBER" }
@@ -97,14 +106,15 @@ spec fn is_apart_from_inputs(output: Path) -> Bool {
 
 fn encode(input: Path, output: Path, options: Encode) {
   // What's saved is the file for the scan that was read, at a limit that was accepted, and with
-  // the close-ups that were asked for.
+  // the close-ups and the name that were asked for.
   claim before io.save(_, file, _) {
     any io.read(path, _) returned png {
       path == input
         and reader.read(png) returns scan
         and options.close_ups(scan) returns close_ups
         and any limit in 0..=options.worst_limit() {
-          swatch.restores(file, scan, limit, close_ups) and swatch.records(file, limit, close_ups)
+          swatch.restores(file, scan, limit, close_ups)
+            and swatch.records(file, limit, close_ups, name_in(options.name))
         }
     }
   }
@@ -125,9 +135,9 @@ fn encode(input: Path, output: Path, options: Encode) {
 }
 
 fn encoded(scan: Scan, options: Encode) -> List<u8> {
-  (limit, close_ups) = (options.worst_limit(), options.close_ups(scan))
-  most = options.max_size else return swatch.encode(scan, limit, close_ups)
-  swatch.encode_to_fit(scan, limit, most.bytes, close_ups)
+  (limit, close_ups, name) = (options.worst_limit(), options.close_ups(scan), name_in(options.name))
+  most = options.max_size else return swatch.encode(scan, limit, close_ups, name)
+  swatch.encode_to_fit(scan, limit, most.bytes, close_ups, name)
 }
 
 fn restore(input: Path, output: Path, options: Restore) {

@@ -2,10 +2,10 @@
 import server/scenarios {
   CommandResult, check_all_or_nothing, read_file_bytes, run_command, write_file,
 }
+import shlex
 import ./cloth { Cloth, noise, paint }
 import ./coded_repeat { CodedRepeat }
 import ./grid { Grid }
-import ./name { Name }
 import ./picture { Area, Channels, ColorChunk, Details, Scale, Shape, Side }
 import ./repeat { Layout, Step }
 import ./search/lid { find_border }
@@ -585,5 +585,83 @@ test "info begins with a file's name" with scenarios {
     named = Stored { whole: forged_contents(6, 3), name: Name { text: " Glen  check " } }
     write_file("a.swatch", swatch_file.pack(named))
     expect run_command("info a.swatch").stdout.starts_with("name:     Glen  check \npixels:  6 x 3")
+  })
+}
+
+fn named(name: Str) -> Text { shlex.join(["--name", name]) }
+
+const glen = "Glen check 4471, 280 g"
+
+test "encode and info begin with the name, exactly as it was typed" with scenarios {
+  with_scan(small_scan(), () => {
+    name = each(glen, " Écossais  格子 №7 ", " ", "-x", "--help", "e\u{301} \u{200f}\"\\'")
+    encoded = run_command("encode scan.png a.swatch {named(name)}")
+    expect encoded.stdout.starts_with("name:    {name}\npixels:  6 x 3, RGB\n")
+    expect encoded.stdout.contains("\nfile:    {saved("a.swatch").size} bytes")
+    expect run_command("info a.swatch") == encoded
+  })
+}
+
+test "any name reaches the summary" (name: Name) with scenarios {
+  with_scan(small_scan(), () => {
+    expect run_command("encode scan.png a.swatch {named(name.text)}").exit_code == 0
+    expect run_command("info a.swatch").stdout.starts_with("name:    {name.text}\npixels:")
+  })
+}
+
+test "a name changes nothing else in the summary but the size, and no PNG" with scenarios {
+  with_scan(rough_scan(), () => {
+    options = "--limit 10 --close-up 80px,0px,200px,50px"
+    plain = run_command("encode scan.png a.swatch {options}").stdout
+    with_name = run_command("encode scan.png b.swatch {options} {named(glen)}").stdout
+    expect plain.contains("each channel\nclose-up 1: 16 x 50 at 80, 0, limit 2\n")
+    expect with_name.cut_text("file:").0 == "name:    {glen}\n{plain.cut_text("file:").0}"
+    command = each("restore", "restore --close-up 1", "length --length 140px")
+    expect run_command("{command} a.swatch a.png") == run_command("{command} b.swatch b.png")
+    expect saved("a.png") == saved("b.png")
+  })
+}
+
+test "a bad name is refused before the scan is read, and a good one isn't" with scenarios {
+  scenarios.run(main, autostart: false, () => {
+    write_file("note.txt", "Glen check, 280 g\n")
+    (name, exit_code, words) = each(
+      ("é".repeat(200), 1, "PNG"),
+      ("x".repeat(201), 2, "--name"),
+      ("", 2, "--name"),
+      ("Glen check\nlimit:   0 levels in each channel", 2, "--name"),
+    )
+
+    result = run_command("encode note.txt glen.swatch {named(name)}")
+    expect result.exit_code == exit_code and result.stdout == "" and result.stderr.contains(words)
+    expect read_file_bytes("glen.swatch") is none
+  })
+}
+
+test "a file whose name has a changed byte is refused" with scenarios {
+  with_scan(small_scan(), () => {
+    _ = run_command("encode scan.png a.swatch {named(glen)}")
+    var file = saved("a.swatch")
+    start = file.find_bytes(glen) else panic("the name is kept as it is")
+    file[start + each(0, 14, glen.size - 1)] ^= 1
+    write_file("a.swatch", file)
+    expect run_command(each("info a.swatch", each(decoding_commands)))
+      == refusal(1, "a.swatch: the swatch file is damaged or incomplete")
+    expect read_file_bytes("a.png") is none
+  })
+}
+
+test "--max-size counts the name's bytes" with scenarios {
+  with_scan(rough_scan(), () => {
+    options = "{named(glen)}{each("", " --close-up 80px,0px,200px,30px")}"
+    _ = run_command("encode scan.png a.swatch --limit 8 {options}")
+    size = Int(saved("a.swatch").size)
+    message = "at limit 8 the file would be {size.with_commas()} bytes, which is over --max-size"
+    expect run_command("encode scan.png b.swatch --limit 8 --max-size {size - 1}B {options}")
+      == refusal(1, "scan.png: {message}")
+    (spare, chosen) = each((0, 8), (-1, 9))
+    fitted = run_command("encode scan.png b.swatch --max-size {size + spare}B {options}")
+    expect fitted == run_command("encode scan.png a.swatch --limit {chosen} {options}")
+    expect saved("b.swatch") == saved("a.swatch") and saved("b.swatch").size <= size + spare
   })
 }

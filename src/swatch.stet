@@ -8,17 +8,23 @@ import ./close_up {
 }
 import ./coded_repeat { CodedRepeat }
 import ./limit { Limit, Limits, is_within, meets_limits }
+import ./name { Name }
 import ./page { limits_hold_on_any_page, looks_within }
 import ./picture { Area, Details, Picture, Scan }
 import ./repeat { Loom }
 import ./search/search { best_repeat }
 import ./swatch_file { CodedCloseUp, Contents, Stored, pack, unpack }
 
-pub fn encode(scan: Scan, limit: Limit, close_ups: CloseUps = CloseUps {}) -> List<u8> {
+pub fn encode(
+  scan: Scan,
+  limit: Limit,
+  close_ups: CloseUps = CloseUps {},
+  name: Name? = none,
+) -> List<u8> {
   require close_ups.are_inside(scan.picture.shape)
 
   // The search for a small file can't spoil the result, whatever repeat it finds.
-  claim restores(result, scan, limit, close_ups) and records(result, limit, close_ups)
+  claim restores(result, scan, limit, close_ups) and records(result, limit, close_ups, name)
 
   // Whatever page it's shown on, no pixel looks further from the scan's than the limit.
   claim restore(result) returns restored and looks_within(restored.picture, scan.picture, limit)
@@ -32,9 +38,9 @@ pub fn encode(scan: Scan, limit: Limit, close_ups: CloseUps = CloseUps {}) -> Li
   }
 
   // So a file that's fitted to a size is one that this makes.
-  claim result == file_at(scan, limit, close_ups)
+  claim result == file_at(scan, limit, close_ups, name)
 
-  file = file_at(scan, limit, close_ups)
+  file = file_at(scan, limit, close_ups, name)
   check(file, scan, limit, close_ups)
   proof limits_hold_on_any_page(scan.picture, limit)
   file
@@ -50,22 +56,23 @@ pub fn encode_to_fit(
   worst: Limit,
   max_bytes: Size,
   close_ups: CloseUps = CloseUps {},
+  name: Name? = none,
 ) -> List<u8> fails DoesNotFit {
   require close_ups.are_inside(scan.picture.shape)
 
   // It's the file that `encode` makes at a limit that fits, where the next lower one doesn't.
   claim if succeeds {
     result.size <= max_bytes and any limit in 0..=worst {
-      result == file_at(scan, limit, close_ups)
+      result == file_at(scan, limit, close_ups, name)
         and restores(result, scan, limit, close_ups)
-        and records(result, limit, close_ups)
-        and (limit == 0 or file_at(scan, limit - 1, close_ups).size > max_bytes)
+        and records(result, limit, close_ups, name)
+        and (limit == 0 or file_at(scan, limit - 1, close_ups, name).size > max_bytes)
     }
   }
 
   // It only refuses if the file at the worst limit is too large, and then it says how large.
   claim if fails DoesNotFit { limit, bytes } {
-    limit == worst and bytes == file_at(scan, worst, close_ups).size and bytes > max_bytes
+    limit == worst and bytes == file_at(scan, worst, close_ups, name).size and bytes > max_bytes
   }
 
   // The pieces are the same at every limit that needs them, so they're only coded once.
@@ -76,12 +83,12 @@ pub fn encode_to_fit(
     // The file just below `low` is too large, and the one at `high` fits, once they've been tried.
     invariant 0 <= low <= high <= worst + 1
     invariant low == 0
-      or (file_at(scan, low - 1, close_ups) returns _
-        and file_at(scan, low - 1, close_ups).size == too_many
+      or (file_at(scan, low - 1, close_ups, name) returns _
+        and file_at(scan, low - 1, close_ups, name).size == too_many
         and too_many > max_bytes)
     invariant high > worst
-      or (file_at(scan, high, close_ups) returns _
-        and file_at(scan, high, close_ups) == fitting
+      or (file_at(scan, high, close_ups, name) returns _
+        and file_at(scan, high, close_ups, name) == fitting
         and fitting.size <= max_bytes)
 
     limit = (low + high) / 2
@@ -91,7 +98,7 @@ pub fn encode_to_fit(
       coded_close_ups(scan.picture, limit, close_ups)
     }
 
-    file = pack(Stored { whole: coded(scan, limit), close_ups: needed })
+    file = pack(Stored { whole: coded(scan, limit), close_ups: needed, name })
     if file.size <= max_bytes {
       (high, fitting) = (limit, file)
     } else {
@@ -104,16 +111,17 @@ pub fn encode_to_fit(
   fitting
 }
 
-fn file_at(scan: Scan, limit: Limit, close_ups: CloseUps) -> List<u8> {
+fn file_at(scan: Scan, limit: Limit, close_ups: CloseUps, name: Name?) -> List<u8> {
   require close_ups.are_inside(scan.picture.shape)
 
   // So `check` never fails.
-  claim restores(result, scan, limit, close_ups) and records(result, limit, close_ups)
+  claim restores(result, scan, limit, close_ups) and records(result, limit, close_ups, name)
   claim unpack(result) returns held and held.whole == coded(scan, limit)
 
   stored = Stored {
     whole: coded(scan, limit),
     close_ups: coded_close_ups(scan.picture, limit, close_ups),
+    name,
   }
 
   proof close_ups_restore(stored, scan.picture, limit, close_ups)
@@ -140,9 +148,10 @@ pub fn restores(file: [u8], scan: Scan, limit: Limit, close_ups: CloseUps = Clos
   })
 }
 
-// Whether the file has these limits and areas, for its summary.
-pub spec fn records(file: [u8], limit: Limit, close_ups: CloseUps) -> Bool {
+// Whether the file has these limits and areas and this name, for its summary.
+pub spec fn records(file: [u8], limit: Limit, close_ups: CloseUps, name: Name?) -> Bool {
   unpack(file) returns stored
+    and stored.name == name
     and stored.whole.color_limit() == limit
     and stored.close_ups.size == close_ups.areas.size
     and every at, close_up in stored.close_ups {
