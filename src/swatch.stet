@@ -49,8 +49,8 @@ pub fn encode(
 // At this limit, which is the worst that was accepted, the file has this many bytes.
 pub data DoesNotFit { limit: Limit, bytes: Size }
 
-// Chooses a limit by halving the range. Files don't always shrink as the limit rises, so this
-// needn't be the lowest that fits.
+// A name mustn't change the cloth, so the limit is chosen without it. That's only raised if the
+// name then makes the file too large.
 pub fn encode_to_fit(
   scan: Scan,
   worst: Limit,
@@ -75,21 +75,56 @@ pub fn encode_to_fit(
     limit == worst and bytes == file_at(scan, worst, close_ups, name).size and bytes > max_bytes
   }
 
+  plain = just_fitting(scan, 0, worst, max_bytes, close_ups, none)
+  var limit = plain.whole.color_limit(), file = pack(Stored { ..plain, name })
+
+  // A name is so small that the next limit nearly always makes room for it, which saves a search.
+  if file.size > max_bytes and limit < worst {
+    limit += 1
+    file = file_at(scan, limit, close_ups, name)
+  }
+
+  if file.size > max_bytes and limit < worst {
+    looser = just_fitting(scan, limit + 1, worst, max_bytes, close_ups, name)
+    (limit, file) = (looser.whole.color_limit(), pack(looser))
+  }
+
+  if file.size > max_bytes { fail DoesNotFit { limit: worst, bytes: file.size } }
+  check(file, scan, limit, close_ups)
+  file
+}
+
+// Chooses a limit by halving the range, and ends at the worst if it finds none that fits. Files
+// don't always shrink as the limit rises, so this needn't be the lowest that fits.
+fn just_fitting(
+  scan: Scan,
+  lowest: Limit,
+  worst: Limit,
+  max_bytes: Size,
+  close_ups: CloseUps,
+  name: Name?,
+) -> Stored {
+  require close_ups.are_inside(scan.picture.shape), lowest <= worst
+  claim lowest <= result.whole.color_limit() <= worst
+  claim result == stored_at(scan, result.whole.color_limit(), close_ups, name)
+  claim result.whole.color_limit() == worst or pack(result).size <= max_bytes
+  claim result.whole.color_limit() == lowest
+    or file_at(scan, result.whole.color_limit() - 1, close_ups, name).size > max_bytes
+
   // The pieces are the same at every limit that needs them, so they're only coded once.
   sharp = coded_close_ups(scan.picture, worst, close_ups)
 
-  var low = 0, too_many: Size = 0, high = worst + 1, fitting = List<u8>()
+  var low = Int(lowest), high = worst + 1, fitting: Stored? = none
   while low < high {
     // The file just below `low` is too large, and the one at `high` fits, once they've been tried.
-    invariant 0 <= low <= high <= worst + 1
-    invariant low == 0
+    invariant lowest <= low <= high <= worst + 1 and low <= worst
+    invariant low == lowest
       or (file_at(scan, low - 1, close_ups, name) returns _
-        and file_at(scan, low - 1, close_ups, name).size == too_many
-        and too_many > max_bytes)
+        and file_at(scan, low - 1, close_ups, name).size > max_bytes)
     invariant high > worst
       or (file_at(scan, high, close_ups, name) returns _
-        and file_at(scan, high, close_ups, name) == fitting
-        and fitting.size <= max_bytes)
+        and fitting == stored_at(scan, high, close_ups, name)
+        and file_at(scan, high, close_ups, name).size <= max_bytes)
 
     limit = (low + high) / 2
     needed = if close_ups.limit < limit {
@@ -98,17 +133,17 @@ pub fn encode_to_fit(
       coded_close_ups(scan.picture, limit, close_ups)
     }
 
-    file = pack(Stored { whole: coded(scan, limit), close_ups: needed, name })
-    if file.size <= max_bytes {
-      (high, fitting) = (limit, file)
+    tried = Stored { whole: coded(scan, limit), close_ups: needed, name }
+    if pack(tried).size <= max_bytes {
+      (high, fitting) = (limit, tried)
+    } else if limit < worst {
+      low = limit + 1
     } else {
-      (low, too_many) = (limit + 1, file.size)
+      return tried
     }
   }
 
-  if high > worst { fail DoesNotFit { limit: worst, bytes: too_many } }
-  check(fitting, scan, high, close_ups)
-  fitting
+  fitting else panic("a search only ends here once a limit has fitted")
 }
 
 fn file_at(scan: Scan, limit: Limit, close_ups: CloseUps, name: Name?) -> List<u8> {
@@ -118,14 +153,19 @@ fn file_at(scan: Scan, limit: Limit, close_ups: CloseUps, name: Name?) -> List<u
   claim restores(result, scan, limit, close_ups) and records(result, limit, close_ups, name)
   claim unpack(result) returns held and held.whole == coded(scan, limit)
 
-  stored = Stored {
+  stored = stored_at(scan, limit, close_ups, name)
+  proof close_ups_restore(stored, scan.picture, limit, close_ups)
+  pack(stored)
+}
+
+fn stored_at(scan: Scan, limit: Limit, close_ups: CloseUps, name: Name?) -> Stored {
+  require close_ups.are_inside(scan.picture.shape)
+
+  Stored {
     whole: coded(scan, limit),
     close_ups: coded_close_ups(scan.picture, limit, close_ups),
     name,
   }
-
-  proof close_ups_restore(stored, scan.picture, limit, close_ups)
-  pack(stored)
 }
 
 // This is proved to pass. It stays, since a fault in the machine would reach a customer unseen.

@@ -232,19 +232,39 @@ test "a fitted file is that of a limit that just fits, or else the worst limit's
   spare: i8,
   corners: Corners,
   sharp: Limit,
+  name: Name?,
 ) {
   scan = scan_of(noise(Shape { width: side, height: 7, channels }, 1))
   close_ups = close_ups_in(scan.picture.shape, corners, sharp)
-  most = max(encode(scan, near, close_ups).size + spare / 32, 1)
-  file = encode_to_fit(scan, worst, most, close_ups) catch refused {
-    expect refused == DoesNotFit { limit: worst, bytes: encode(scan, worst, close_ups).size }
+  most = max(encode(scan, near, close_ups, name).size + spare / 32, 1)
+  file = encode_to_fit(scan, worst, most, close_ups, name) catch refused {
+    expect refused == DoesNotFit { limit: worst, bytes: encode(scan, worst, close_ups, name).size }
     expect refused.bytes > most
     return
   }
 
   limit = unpack(file).whole.color_limit()
-  expect file.size <= most and limit <= worst and file == encode(scan, limit, close_ups)
-  expect limit == 0 or encode(scan, limit - 1, close_ups).size > most
+  expect file.size <= most and limit <= worst and file == encode(scan, limit, close_ups, name)
+  expect limit == 0 or encode(scan, limit - 1, close_ups, name).size > most
+}
+
+test "a name keeps the limit that's fitted without it, if there's room for it" {
+  scan = scan_of(Cloth { shape: Shape { width: 48, height: 48, channels: 3 } }.picture())
+  name = Name { text: "7" }
+
+  // The search tries 11 first, where only the unnamed file fits. But the file at 10 is smaller.
+  (most, at_ten) = (encode(scan, 11).size, encode(scan, 10, name: name))
+  expect at_ten.size <= most and encode_to_fit(scan, 22, most) == encode(scan, 10)
+  expect encode_to_fit(scan, 22, most, name: name) == at_ten
+}
+
+test "with no room for a name the limit rises, as far as it has to but not past the worst" {
+  scan = scan_of(noise(Shape { width: 24, height: 24, channels: 3 }, 1))
+  (name, most) = (Name { text: "x".repeat(each(1, 100, 200)) }, encode(scan, 4).size)
+  var needed = 5
+  while encode(scan, needed, name: name).size > most { needed += 1 }
+  expect encode_to_fit(scan, each(needed, 16), most, name: name) == encode(scan, needed, name: name)
+  expect encode_to_fit(scan, needed - 1, most, name: name) fails DoesNotFit { .. }
 }
 
 test "a close-up's piece is restored in its place" {
