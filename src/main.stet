@@ -119,6 +119,15 @@ fn encode(input: Path, output: Path, options: Encode) {
     }
   }
 
+  // If a name was typed, the file has just those bytes as its name.
+  claim before io.save(_, file, _) {
+    if options.name is some(typed) {
+      swatch_file.unpack(file) returns stored
+        and stored.name is some(name)
+        and name.text.bytes == system.raw_name_bytes(typed.text())
+    }
+  }
+
   // It's never larger than the size that was given.
   claim before io.save(_, file, _) {
     if options.max_size is some(most) { file.size <= most.bytes }

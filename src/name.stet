@@ -14,6 +14,8 @@ fn is_name(text: Str) -> Bool {
 }
 
 pub fn Name.read(typed: [u8]) -> Name? {
+  claim if result is some(name) { name.text.bytes == typed }
+
   text = try typed.utf8()
   if is_name(text) { Name { text } } else { none }
 }

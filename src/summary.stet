@@ -6,6 +6,12 @@ import ./vector { Vector }
 const channel_names = ["gray", "gray and alpha", "RGB", "RGB and alpha"]
 
 pub fn describe(stored: Stored, file_size: Size) -> Text {
+  claim if stored.name is some(name) {
+    result.starts_with("name:    {name.text}\n")
+  } else {
+    result.starts_with("pixels:")
+  }
+
   contents = stored.whole
   shape = contents.shape
   bits = 8.0 * F64(file_size) / F64(shape.width * shape.height)

@@ -13,7 +13,7 @@ import ./page { limits_hold_on_any_page, looks_within }
 import ./picture { Area, Details, Picture, Scan }
 import ./repeat { Loom }
 import ./search/search { best_repeat }
-import ./swatch_file { CodedCloseUp, Contents, Stored, pack, unpack }
+import ./swatch_file { CodedCloseUp, Contents, Stored, name_adds_bytes, pack, unpack }
 
 pub fn encode(
   scan: Scan,
@@ -36,6 +36,10 @@ pub fn encode(
       result == direct or result.size < direct.size
     }
   }
+
+  // A name changes nothing else that the file holds.
+  claim unpack(result) returns stored
+    and stored == Stored { ..unnamed_at(scan, limit, close_ups), name }
 
   // So a file that's fitted to a size is one that this makes.
   claim result == file_at(scan, limit, close_ups, name)
@@ -66,8 +70,16 @@ pub fn encode_to_fit(
       result == file_at(scan, limit, close_ups, name)
         and restores(result, scan, limit, close_ups)
         and records(result, limit, close_ups, name)
-        and (limit == 0 or file_at(scan, limit - 1, close_ups, name).size > max_bytes)
+        and (limit == 0
+          or if file_at(scan, limit - 1, close_ups, name) returns lower { lower.size > max_bytes })
     }
+  }
+
+  // If there's room for the name at the limit that's chosen without it, nothing else changes.
+  claim if just_fitting(scan, 0, worst, max_bytes, close_ups, none) returns chosen
+      and pack(Stored { ..chosen.1, name }) returns named
+      and named.size <= max_bytes {
+    succeeds and result == named
   }
 
   // It only refuses if the file at the worst limit is too large, and then it says how large.
@@ -75,8 +87,18 @@ pub fn encode_to_fit(
     limit == worst and bytes == file_at(scan, worst, close_ups, name).size and bytes > max_bytes
   }
 
-  plain = just_fitting(scan, 0, worst, max_bytes, close_ups, none)
-  var limit = plain.whole.color_limit(), file = pack(Stored { ..plain, name })
+  (unnamed_limit, unnamed) = just_fitting(scan, 0, worst, max_bytes, close_ups, none)
+  proof name_adds_bytes(unnamed, name)
+  var limit = unnamed_limit, file = pack(Stored { ..unnamed, name })
+  prove file_at(scan, limit, close_ups, name) returns _
+    and file_at(scan, limit, close_ups, name) == file
+
+  prove if is_over(scan, limit, close_ups, none, max_bytes) { file.size > max_bytes }
+  prove if limit > 0 and is_over(scan, limit - 1, close_ups, none, max_bytes) {
+    if file_at(scan, limit - 1, close_ups, name) returns lower { lower.size > max_bytes }
+  } by {
+    name_adds_bytes(unnamed_at(scan, limit - 1, close_ups), name)
+  }
 
   // A name is so small that the next limit nearly always makes room for it, which saves a search.
   if file.size > max_bytes and limit < worst {
@@ -85,8 +107,16 @@ pub fn encode_to_fit(
   }
 
   if file.size > max_bytes and limit < worst {
-    looser = just_fitting(scan, limit + 1, worst, max_bytes, close_ups, name)
-    (limit, file) = (looser.whole.color_limit(), pack(looser))
+    (higher, looser) = just_fitting(scan, limit + 1, worst, max_bytes, close_ups, name)
+    (limit, file) = (higher, pack(Stored { ..looser, name }))
+    prove file_at(scan, limit, close_ups, name) returns _
+      and file_at(scan, limit, close_ups, name) == file
+  }
+
+  prove if file.size <= max_bytes
+      and limit > 0
+      and file_at(scan, limit - 1, close_ups, name) returns lower {
+    lower.size > max_bytes
   }
 
   if file.size > max_bytes { fail DoesNotFit { limit: worst, bytes: file.size } }
@@ -94,8 +124,9 @@ pub fn encode_to_fit(
   file
 }
 
-// Chooses a limit by halving the range, and ends at the worst if it finds none that fits. Files
-// don't always shrink as the limit rises, so this needn't be the lowest that fits.
+// Chooses a limit that leaves room for the name by halving the range, and ends at the worst if it
+// finds none. Files don't always shrink as the limit rises, so this needn't be the lowest that
+// fits.
 fn just_fitting(
   scan: Scan,
   lowest: Limit,
@@ -103,13 +134,17 @@ fn just_fitting(
   max_bytes: Size,
   close_ups: CloseUps,
   name: Name?,
-) -> Stored {
+) -> (Limit, Stored) {
   require close_ups.are_inside(scan.picture.shape), lowest <= worst
-  claim lowest <= result.whole.color_limit() <= worst
-  claim result == stored_at(scan, result.whole.color_limit(), close_ups, name)
-  claim result.whole.color_limit() == worst or pack(result).size <= max_bytes
-  claim result.whole.color_limit() == lowest
-    or file_at(scan, result.whole.color_limit() - 1, close_ups, name).size > max_bytes
+  claim lowest <= result.0 <= worst
+  claim unnamed_at(scan, result.0, close_ups) returns _
+    and unnamed_at(scan, result.0, close_ups) == result.1
+  claim if is_over(scan, result.0, close_ups, name, max_bytes) {
+    result.0 == worst
+  } else {
+    file_at(scan, result.0, close_ups, name) returns _
+      and (result.0 == lowest or is_over(scan, result.0 - 1, close_ups, name, max_bytes))
+  }
 
   // The pieces are the same at every limit that needs them, so they're only coded once.
   sharp = coded_close_ups(scan.picture, worst, close_ups)
@@ -118,12 +153,11 @@ fn just_fitting(
   while low < high {
     // The file just below `low` is too large, and the one at `high` fits, once they've been tried.
     invariant lowest <= low <= high <= worst + 1 and low <= worst
-    invariant low == lowest
-      or (file_at(scan, low - 1, close_ups, name) returns _
-        and file_at(scan, low - 1, close_ups, name).size > max_bytes)
+    invariant low == lowest or is_over(scan, low - 1, close_ups, name, max_bytes)
     invariant high > worst
-      or (file_at(scan, high, close_ups, name) returns _
-        and fitting == stored_at(scan, high, close_ups, name)
+      or (unnamed_at(scan, high, close_ups) returns _
+        and fitting == unnamed_at(scan, high, close_ups)
+        and file_at(scan, high, close_ups, name) returns _
         and file_at(scan, high, close_ups, name).size <= max_bytes)
 
     limit = (low + high) / 2
@@ -133,17 +167,34 @@ fn just_fitting(
       coded_close_ups(scan.picture, limit, close_ups)
     }
 
-    tried = Stored { whole: coded(scan, limit), close_ups: needed, name }
-    if pack(tried).size <= max_bytes {
+    tried = Stored { whole: coded(scan, limit), close_ups: needed }
+    prove coded_close_ups(scan.picture, limit, close_ups) returns _
+    prove tried.close_ups == coded_close_ups(scan.picture, limit, close_ups)
+    prove unnamed_at(scan, limit, close_ups) returns _
+    prove tried == unnamed_at(scan, limit, close_ups)
+    prove file_at(scan, limit, close_ups, name) == pack(Stored { ..tried, name })
+    if pack(Stored { ..tried, name }).size <= max_bytes {
       (high, fitting) = (limit, tried)
     } else if limit < worst {
       low = limit + 1
     } else {
-      return tried
+      return (worst, tried)
     }
   }
 
-  fitting else panic("a search only ends here once a limit has fitted")
+  (high, fitting else panic("a search only ends here once a limit has fitted"))
+}
+
+spec fn is_over(
+  scan: Scan,
+  limit: Limit,
+  close_ups: CloseUps,
+  name: Name?,
+  max_bytes: Size,
+) -> Bool {
+  close_ups.are_inside(scan.picture.shape)
+    and file_at(scan, limit, close_ups, name) returns _
+    and file_at(scan, limit, close_ups, name).size > max_bytes
 }
 
 fn file_at(scan: Scan, limit: Limit, close_ups: CloseUps, name: Name?) -> List<u8> {
@@ -152,20 +203,17 @@ fn file_at(scan: Scan, limit: Limit, close_ups: CloseUps, name: Name?) -> List<u
   // So `check` never fails.
   claim restores(result, scan, limit, close_ups) and records(result, limit, close_ups, name)
   claim unpack(result) returns held and held.whole == coded(scan, limit)
+  claim result == pack(Stored { ..unnamed_at(scan, limit, close_ups), name })
 
-  stored = stored_at(scan, limit, close_ups, name)
+  stored = Stored { ..unnamed_at(scan, limit, close_ups), name }
   proof close_ups_restore(stored, scan.picture, limit, close_ups)
   pack(stored)
 }
 
-fn stored_at(scan: Scan, limit: Limit, close_ups: CloseUps, name: Name?) -> Stored {
+fn unnamed_at(scan: Scan, limit: Limit, close_ups: CloseUps) -> Stored {
   require close_ups.are_inside(scan.picture.shape)
 
-  Stored {
-    whole: coded(scan, limit),
-    close_ups: coded_close_ups(scan.picture, limit, close_ups),
-    name,
-  }
+  Stored { whole: coded(scan, limit), close_ups: coded_close_ups(scan.picture, limit, close_ups) }
 }
 
 // This is proved to pass. It stays, since a fault in the machine would reach a customer unseen.

@@ -75,6 +75,10 @@ fn ending_of(close_ups: [CodedCloseUp], name: Name?) -> List<u8> {
   if name is some(given) { appendix + bytes.encode(given) } else { appendix }
 }
 
+pub proof fn name_adds_bytes(stored: Stored, name: Name?) {
+  claim pack(Stored { ..stored, name }).size >= pack(Stored { ..stored, name: none }).size
+}
+
 pub fn unpack(file: [u8]) -> Stored fails Damage {
   claim never panics
   claim terminates
