@@ -93,11 +93,10 @@ pub fn encode_to_fit(
   prove file_at(scan, limit, close_ups, name) returns _
     and file_at(scan, limit, close_ups, name) == file
 
+  // A file that's too large without the name is too large with it.
   prove if is_over(scan, limit, close_ups, none, max_bytes) { file.size > max_bytes }
   prove if limit > 0 and is_over(scan, limit - 1, close_ups, none, max_bytes) {
     if file_at(scan, limit - 1, close_ups, name) returns lower { lower.size > max_bytes }
-  } by {
-    name_adds_bytes(unnamed_at(scan, limit - 1, close_ups), name)
   }
 
   // A name is so small that the next limit nearly always makes room for it, which saves a search.
@@ -183,18 +182,6 @@ fn just_fitting(
   }
 
   (high, fitting else panic("a search only ends here once a limit has fitted"))
-}
-
-spec fn is_over(
-  scan: Scan,
-  limit: Limit,
-  close_ups: CloseUps,
-  name: Name?,
-  max_bytes: Size,
-) -> Bool {
-  close_ups.are_inside(scan.picture.shape)
-    and file_at(scan, limit, close_ups, name) returns _
-    and file_at(scan, limit, close_ups, name).size > max_bytes
 }
 
 fn file_at(scan: Scan, limit: Limit, close_ups: CloseUps, name: Name?) -> List<u8> {

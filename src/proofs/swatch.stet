@@ -1,4 +1,5 @@
-// Terms and a lemma that take the limits from the coded pieces to the restored swatch.
+// Terms and a lemma that take the limits from the coded pieces to the restored swatch, and a
+// term for fitting a size.
 part of swatch
 
 // Decoding could run out of memory, so the terms only say what this gives if it returns.
@@ -73,4 +74,16 @@ proof fn close_ups_restore(stored: Stored, scan: Picture, limit: Limit, asked: C
   prove has_sharp_pieces(stored, scan, min(asked.limit, limit))
 
   if with_close_ups(stored) returns restored { rows_add_up(restored, scan, limit) }
+}
+
+spec fn is_over(
+  scan: Scan,
+  limit: Limit,
+  close_ups: CloseUps,
+  name: Name?,
+  max_bytes: Size,
+) -> Bool {
+  close_ups.are_inside(scan.picture.shape)
+    and file_at(scan, limit, close_ups, name) returns _
+    and file_at(scan, limit, close_ups, name).size > max_bytes
 }
