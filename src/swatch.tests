@@ -344,3 +344,16 @@ test "a file with no close-ups has the bytes that it had before there were any" 
   expect file.size == size and crc.crc32(0, file[..size - 4]) == checksum
   expect pack(unpack(exact_alpha)) == exact_alpha
 }
+
+test "files from before there were names have none, and are packed to the same bytes" {
+  file = each(saved_swatch, gray_lossless, gray_alpha, design, exact_alpha, two_close_ups)
+  expect unpack(file).name is none and pack(unpack(file)) == file
+}
+
+// The first release that had names made this.
+const named_swatch: [u8] = embed "golden/named.swatch"
+
+test "a named file still has its name, and is restored to the same pixels" {
+  expect unpack(named_swatch).name == Name { text: " Écossais  格子 №7 " }
+  expect crc.crc32(0, restore(named_swatch).picture.samples) == 0x9581ba52
+}

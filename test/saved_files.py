@@ -27,6 +27,7 @@ SAVED = [
 
 for scan, size, checksum in SAVED:
     swatch = FOLDER / f"{scan.name}.swatch"
+    assert run("info", swatch).stdout.startswith("pixels:"), scan.name
     run("restore", swatch, "restored.png")
     assert plain_png.size_and_scale("restored.png") == (size, per_meter(scan.dpi)), scan.name
     assert zlib.crc32(b"".join(plain_png.read_rows("restored.png"))) == checksum, scan.name
