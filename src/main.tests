@@ -129,6 +129,31 @@ test "an input is never overwritten" with scenarios {
   })
 }
 
+test "a second scan or swatch file on the command line is never replaced" with scenarios {
+  with_scan(small_scan(), () => {
+    _ = run_command("encode scan.png a.swatch")
+    write_file("glen.png", "my first scan\n")
+    write_file("navy.png", "my second scan\n")
+    write_file("cut.swatch", "SWATCH but cut short\n")
+    write_file("navy.swatch", "my other swatch\n")
+    write_file("note.txt", "Glen check, 280 g\n")
+    (command, exit_code, words) = each(
+      ("encode scan.png navy.png", 2, ".png"),
+      ("restore a.swatch navy.swatch", 2, ".swatch"),
+      ("encode glen.png navy.png", 2, ".png"),
+      ("restore cut.swatch navy.swatch", 2, ".swatch"),
+      ("length cut.swatch JACKET.SWATCH --length 80cm", 2, ".swatch"),
+      ("encode note.txt glen.png.swatch", 1, "PNG"),
+    )
+
+    result = run_command(command)
+    expect saved("navy.png") == "my second scan\n".bytes
+    expect saved("navy.swatch") == "my other swatch\n".bytes
+    expect result.exit_code == exit_code and result.stdout == "" and result.stderr.contains(words)
+    expect read_file_bytes("JACKET.SWATCH") is none and read_file_bytes("glen.png.swatch") is none
+  })
+}
+
 test "whatever fails, an output is whole or absent" with scenarios {
   with_scan(small_scan(), () => {
     _ = run_command("encode scan.png a.swatch")
