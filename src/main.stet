@@ -104,7 +104,16 @@ spec fn is_apart_from_inputs(output: Path) -> Bool {
   every io.read(input, _) returned _ { io.is_same_file(input, output) returned false }
 }
 
+// `ending` is in small letters, and the path's may be in any case.
+fn has_ending(path: Path, ending: Str) -> Bool {
+  path.name() is some(name) and name.bytes.lower_ascii().ends_with(ending)
+}
+
 fn encode(input: Path, output: Path, options: Encode) {
+  // Nothing is written under a scan's name.
+  claim before io.save(path, _, _) { not has_ending(path, ".png") }
+  claim before io.save_with(path, _, _) { not has_ending(path, ".png") }
+
   // What's saved is the file for the scan that was read, at a limit that was accepted, and with
   // the close-ups and the name that were asked for.
   claim before io.save(_, file, _) {
@@ -150,6 +159,10 @@ fn encoded(scan: Scan, options: Encode) -> List<u8> {
 }
 
 fn restore(input: Path, output: Path, options: Restore) {
+  // Nothing is written under a swatch file's name.
+  claim before io.save_with(path, _, _) { not has_ending(path, ".swatch") }
+  claim io.save never called
+
   // However a file is forged, no larger picture or tile is decoded than was allowed.
   claim before bands.decode(shape, _, _, _) {
     shape.width * shape.height <= options.max_megapixels * 1_000_000
@@ -183,6 +196,9 @@ fn picture_to_write(stored: Stored, close_up: Int?) -> Picture {
 }
 
 fn make_length(input: Path, output: Path, options: Length) {
+  claim before io.save_with(path, _, _) { not has_ending(path, ".swatch") }
+  claim io.save never called
+
   claim before bands.decode(shape, _, _, _) {
     shape.width * shape.height <= options.max_megapixels * 1_000_000
   }

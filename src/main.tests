@@ -154,6 +154,40 @@ test "a second scan or swatch file on the command line is never replaced" with s
   })
 }
 
+test "an output is refused just when it ends as an input would, in any case of letters" (
+  capitals: [Bool; 7],
+  exists: Bool,
+) with scenarios {
+  (command, ending, other) = each(
+    ("encode scan.png", ".png", ".swatch"),
+    ("restore a.swatch", ".swatch", ".png"),
+    ("length --length 2px --mirror a.swatch", ".swatch", ".png"),
+  )
+
+  var typed = ""
+  for at, letter in ending.bytes {
+    typed.push(if capitals[at] { letter.upper_ascii() } else { letter })
+  }
+
+  with_scan(small_scan(), () => {
+    _ = run_command("encode scan.png a.swatch")
+    for output in [typed, "b{typed}", "./é{other}{typed}"] {
+      if exists { write_file(output, "as it was") }
+      result = run_command("{command} {output}")
+      expect result.exit_code == 2 and result.stdout == "" and result.stderr.contains(ending)
+      if exists {
+        expect saved(output) == "as it was".bytes
+      } else {
+        expect read_file_bytes(output) is none
+      }
+    }
+
+    for output in ["b{typed}{other}", "b{typed}2", "b{typed[1..]}"] {
+      expect run_command("{command} {output}").exit_code == 0 and not saved(output).is_empty()
+    }
+  })
+}
+
 test "whatever fails, an output is whole or absent" with scenarios {
   with_scan(small_scan(), () => {
     _ = run_command("encode scan.png a.swatch")
