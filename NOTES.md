@@ -15,7 +15,8 @@
 5. A length shows the whole pattern of my cloth, straight, seamless and true to size, or tells me that
    it found no repeat. That's within the limits in README.md, under "What a length can find", and
    unless I ask to have it mirrored. It never takes a close-up for a flaw or a label.
-6. A command never overwrites its input, or leaves half a file behind.
+6. A command never overwrites its input, or leaves half a file behind. `encode` never writes to a name
+   that ends in `.png`, nor `restore` or `length` to one that ends in `.swatch`.
 7. Files that I've already made restore to the same pixels, and give the right lengths. One of over
    150 megapixels needs `--max-megapixels`.
 8. A length that I ask to have mirrored shows only my cloth and its mirror images, except that a
@@ -60,8 +61,10 @@
   in px.
 - Ctrl-C, SIGTERM and SIGHUP remove an unfinished output. SIGKILL or a power cut may leave it as a
   hidden file, until that output is next saved.
-- An output replaces any file of that name, unless that's the input. It can't be a pipe or a device,
-  apart from /dev/null.
+- An output that rule 6 allows replaces any file of that name. It can't be a pipe or a device, apart
+  from /dev/null.
+- Only the ending of the name that I typed counts. An output that's a link is followed, whatever its
+  target is called.
 - A size has only digits and perhaps a point before its unit, so `+2MB`, `2e6B`, `2 MB` and `2mb` are
   malformed.
 - A size can be refused although a limit below my worst would have fitted, since not all are tried.

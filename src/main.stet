@@ -83,6 +83,7 @@ Restore is cli.Cli { close_up as "--close-up NUMBER" }
 Length is cli.Cli { length as "--length DISTANCE", width as "--width DISTANCE" }
 
 type WouldOverwrite {}
+type NamedLikeInput { ending: Text }
 type NoSuchCloseUp { number: Int }
 type Abandoned {}
 
@@ -102,11 +103,6 @@ claim before io.save_with(_, _, _) inside sockets.until_signal { true }
 
 spec fn is_apart_from_inputs(output: Path) -> Bool {
   every io.read(input, _) returned _ { io.is_same_file(input, output) returned false }
-}
-
-// `ending` is in small letters, and the path's may be in any case.
-fn has_ending(path: Path, ending: Str) -> Bool {
-  path.name() is some(name) and name.bytes.lower_ascii().ends_with(ending)
 }
 
 fn encode(input: Path, output: Path, options: Encode) {
@@ -146,7 +142,7 @@ fn encode(input: Path, output: Path, options: Encode) {
   claim if succeeds { io.save(output) returned _ }
   claim before io.save_with(_, _, _) { not io.save called }
 
-  refuse_same_file(input, output)
+  refuse_output(input, output, ".png")
   file = encoded(reader.read(io.read(input)), options)
   save_bytes(output, file)
   print_summary(file)
@@ -181,7 +177,7 @@ fn restore(input: Path, output: Path, options: Restore) {
     }
   }
 
-  refuse_same_file(input, output)
+  refuse_output(input, output, ".swatch")
   stored = read_swatch(input, options.max_megapixels)
   (picture, details) = (picture_to_write(stored, options.close_up), stored.whole.details)
   save_pieces(output, add => {
@@ -213,7 +209,7 @@ fn make_length(input: Path, output: Path, options: Length) {
     }
   }
 
-  refuse_same_file(input, output)
+  refuse_output(input, output, ".swatch")
   request = Request { length: options.length, width: options.width, dpi: options.dpi }
 
   // A close-up's sharper grain could be taken for a flaw or a label, so a length doesn't see any.
@@ -265,8 +261,15 @@ fn print_summary(file: [u8]) {
   Console.print(summary.describe(swatch_file.unpack(file), file.size))
 }
 
-fn refuse_same_file(input: Path, output: Path) {
+// An output that ends as an input would is likely to be a second input, as in `encode *.png`.
+fn refuse_output(input: Path, output: Path, input_ending: Str) {
   if io.is_same_file(input, output) { fail WouldOverwrite {} }
+  if has_ending(output, input_ending) { fail NamedLikeInput { ending: input_ending } }
+}
+
+// `ending` is in small letters, and the path's may be in any case.
+fn has_ending(path: Path, ending: Str) -> Bool {
+  path.name() is some(name) and name.bytes.lower_ascii().ends_with(ending)
 }
 
 fn run(command: Command) {
@@ -305,6 +308,10 @@ fn main() -> u8 {
       Refused(area) => io.report(2, "swatch: {input}: close-up {area.number} {area.fault.message}")
       NoSuchCloseUp(asked) => io.report(2, "swatch: {input}: it has no close-up {asked.number}")
       WouldOverwrite(_) => io.report(2, "swatch: {input}: the output would overwrite this input")
+      NamedLikeInput(output) => io.report(
+        2,
+        "swatch: {input}: the output's name can't end in {system.unquoted_line(output.ending)}, since it may be another input",
+      )
       io.Error(reason) => io.report(2, "swatch: {reason}")
     }
   }
