@@ -1,9 +1,10 @@
 #!/usr/bin/env python3
 """Plain cloth with a label gives a length of the plain cloth, with no message."""
 import pathlib
+import random
 
-from checks import NAVY
-from pages import encode, is_about, is_plain, judge_each, length, patched, smooth
+from checks import NAVY, TAN
+from pages import drawn_color, encode, is_about, is_plain, judge_each, length, patched, scanned, smooth, weave
 
 FOLDER = pathlib.Path(__file__).resolve().parent / "saved"
 
@@ -25,5 +26,23 @@ def reported(name):
     return fault_in(encode(name, rows), REPORTED[name])
 
 
+def drawn(seed):
+    """Smooth cloth of any color but white, with any woven label of under 50 mm, anywhere on it."""
+    rng = random.Random(seed)
+    color = rng.choice([drawn_color(rng), (20, 20, 22), (rng.randint(60, 190),) * 3])
+    cloth = weave([color], [tuple(round(0.95 * level) for level in color)], 0.3)
+
+    # Most of these repeat on whole pixels.
+    thread, ink = rng.choice([2, 2.5, 2.6, rng.uniform(2, 3)]) * 25.4 / 150, drawn_color(rng, color)
+    threads = rng.choice([([ink], [TAN]), ([ink] * 8 + [TAN] * 8,) * 2, ([(240, 238, 230)], [(200, 195, 170)])])
+    label = weave(*threads, thread, rng.choice([1, 2]))
+    width, height = rng.choice([(41, 25), (25, 41), (48, 48), (20, 15)])
+    left, top = (rng.choice([0, rng.uniform(0, 125 - side), rng.uniform(0, 125 - side)]) for side in (width, height))
+    rows = scanned(rng, (125, 125), (150, 150),
+                   lambda x, y: (label if 0 <= x - left < width and 0 <= y - top < height else cloth)(x, y))
+    return fault_in(encode(f"drawn-{seed}", rows, f"--limit {rng.choice([0, 4, 4, 8, 16])}", (150, 150)), color)
+
+
 if __name__ == "__main__":
     judge_each(reported, list(REPORTED))
+    judge_each(drawn, range(24))

@@ -1,9 +1,10 @@
 """Makes whole pages, with lid, labels and bands, and reads the colors of the lengths made from them."""
 import concurrent.futures
+import operator
 import os
 
 import plain_png
-from checks import Scan, per_meter, run
+from checks import CLIPPED, NOISE, Scan, per_meter, run
 
 NO_REPEAT = "swatch: this cloth has no repeat, so the length mirrors the whole swatch\n"
 
@@ -15,6 +16,34 @@ def smooth(warp, weft=None):
 def patched(ground, patch, is_patch):
     return [b"".join((patch if is_patch(x, y) else ground)[y][3 * x:3 * x + 3] for x in range(len(row) // 3))
             for y, row in enumerate(ground)]
+
+
+def drawn_color(rng, *others):
+    """A color that's far from gray, and from each of the others."""
+    while True:
+        color = tuple(rng.randint(10, 235) for _ in range(3))
+        if max(color) - min(color) > 40 and not any(is_near(color, other, 70) for other in others):
+            return color
+
+
+def is_near(color, other, levels):
+    return all(abs(a - b) <= levels for a, b in zip(color, other))
+
+
+def weave(warp, weft, thread, float_length=2):
+    """Returns the color at each point of a cloth, in mm. A `float_length` of 1 is a plain weave, and 2 a twill."""
+    def color_at(x, y):
+        i, j = int(x // thread), int(y // thread)
+        return warp[i % len(warp)] if (i + j) // float_length % 2 else weft[j % len(weft)]
+    return color_at
+
+
+def scanned(rng, size, dpi, color_at):
+    """Yields the noisy rows of a page. Its size is in mm, and so are the points that it's asked the color of."""
+    xs, ys = ([(n + 0.5) * 25.4 / each for n in range(round(side * each / 25.4))] for side, each in zip(size, dpi))
+    for y in ys:
+        row = [level for x in xs for level in color_at(x, y)]
+        yield bytes(map(CLIPPED.__getitem__, map(operator.add, row, rng.randbytes(len(row)).translate(NOISE))))
 
 
 def encode(name, rows, options="", dpi=(200, 200), channels=3):
