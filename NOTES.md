@@ -20,7 +20,8 @@
 7. Files that I've already made restore to the same pixels, and give the right lengths. One of over
    150 megapixels needs `--max-megapixels`.
 8. A length that I ask to have mirrored shows only my cloth and its mirror images, except that a
-   border which may be the cloth's own ground stays. Cloth isn't trimmed on a doubt.
+   border which may be the cloth's own ground stays. Cloth isn't trimmed on a doubt, and every colored
+   band of it is kept.
 9. My file, name included, is never larger than the size that I gave, by even a byte.
 10. A file with no name has the bytes that it had before there were names. If it has no close-ups
     either, it has those from before there were any. Releases from before then refuse a file that

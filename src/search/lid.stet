@@ -3,6 +3,9 @@ import parallel
 import ../picture { Area, Picture, Shape }
 import ./tile { Color }
 
+// A lid's usual red, green and blue are within this many levels of one another.
+const widest_tint = F32(20)
+
 // A lid's noise is less than this, as a standard deviation in levels.
 const roughest_lid = F32(5)
 
@@ -33,7 +36,7 @@ pub fn find_border(picture: Picture) -> Border {
     Patch.of(picture, at % columns * side, at / columns * side, side)
   })
 
-  masks = corner_masks(patches, whole)
+  masks = corner_masks(patches, whole).filter(mask => mask.lid.is_colorless(shape.channels))
   for mask in masks {
     // Cloth that lies askew has wedges of lid along its sides, so this trims some cloth too.
     inner = mask.trimmed(0.1)
@@ -76,6 +79,13 @@ fn Patch.of(picture: Picture, left: Int, top: Int, side: Int) -> Patch {
 fn Patch.is_like(self, lid: Patch) -> Bool {
   @roughness <= 1.6 * lid.roughness + 1.5
     and every k in 0..4 { (@color[k] - lid.color[k]).abs() <= lid_shading }
+}
+
+// A ground of any other color than white, gray or black is cloth, unless it's clear.
+fn Patch.is_colorless(self, channels: Int) -> Bool {
+  [red, green, blue, alpha] = @color
+  tint = max(red, max(green, blue)) - min(red, min(green, blue))
+  channels < 3 or tint.round() <= widest_tint or (channels == 4 and alpha <= widest_tint)
 }
 
 // Any border takes in a corner, so there's a mask for each that's smooth, with the lightest first.

@@ -62,3 +62,13 @@ test "the smooth, dark squares of a check aren't taken for wedges of lid" {
   for at in 0..9 { paint(edit picture, at % 3 * 68, at / 3 * 56, 16, 16, 20) }
   expect find_border(picture) is not :lid(_)
 }
+
+test "a ground is only lid if its red, green and blue are within 20 levels" {
+  (blue, is_lid) = each((225, true), (224, false), (40, false))
+  var picture = on_lid(245, (x, y) => 21 <= x < 170 and 30 <= y < 139)
+  for at in 0..shape.pixel_count() {
+    if picture.samples[3 * at..][..3] == [245, 245, 245] { picture.samples[3 * at + 2] = u8(blue) }
+  }
+
+  expect if is_lid { find_border(picture) is :lid(_) } else { find_border(picture) is :absent }
+}
