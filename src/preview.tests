@@ -107,3 +107,20 @@ test "a length of opaque cloth is opaque" (
   pixels = Loom.new(made.repeat, made.shape).rows(0, 50)
   expect pixels.chunks(shape.channels).all(pixel => pixel.last() == 255)
 }
+
+test "solid stripes that lie exactly straight get no lines that they don't have" {
+  set_time_limit(120s)
+  shape = Shape { width: 434, height: 351, channels: 3 }
+  (navy, tan): ([u8; 3], [u8; 3]) = ([30, 40, 100], [190, 175, 140])
+  samples = List.filled_by(shape.sample_count(), at => {
+    if at / 3 % 434 % 57 < 30 { navy[at % 3] } else { tan[at % 3] }
+  })
+
+  scan = Scan { picture: Picture { shape, samples }, details: Details {} }
+  made = planned(swatch.encode(scan, 4), "351px")
+
+  // A stripe's edge may be a tenth of a pixel out of place.
+  for at, sample in Loom.new(made.repeat, made.shape).rows(0, 351) {
+    expect (Int(sample) - Int(samples[at])).abs() <= 16
+  }
+}

@@ -155,6 +155,27 @@ data Total { difference: Color = [0.0; 4], weight: F32 = 0.0 }
 // goes all the way, and later steps at higher rates undo the blur of interpolation. A pixel of the
 // cloth counts for half if its squared difference is `outlier`, so flaws hardly mark the tile.
 pub fn Tile.average(edit self, picture: Picture, cells: [Cell], rate: F32, outlier: F32) {
+  for at, total in @totals(picture, cells, outlier) {
+    for k in 0..4 {
+      @colors[at][k] += rate * total.difference[k] / (total.weight + 0.000001)
+    }
+  }
+
+  var colors = replace(edit @colors, [])
+  @each_edge_pair((first, again) => { colors[again] = colors[first] })
+  @colors = colors
+}
+
+// How unevenly the cells' pixels fall on the tile's, as a standard deviation over the mean.
+pub fn Tile.unevenness(self, picture: Picture, cells: [Cell]) -> F64 {
+  totals = @totals(picture, cells, 1e9)
+  weights = List.filled_by(@width * @height, at => F64(totals[at + at / @width].weight))
+  mean = weights.sum() / F64(weights.size)
+  (weights.sum(weight => (weight - mean).powi(2)) / F64(weights.size)).sqrt() / mean
+}
+
+// How much cloth lies over each of the tile's pixels, and how it differs from them.
+fn Tile.totals(self, picture: Picture, cells: [Cell], outlier: F32) -> List<Total> {
   var totals = parallel.fold(
     cells.size,
     if cells.size < 64 { 1 } else { 4 },
@@ -170,15 +191,7 @@ pub fn Tile.average(edit self, picture: Picture, cells: [Cell], rate: F32, outli
     totals[first].add(total.difference, 1.0, total.weight)
   })
 
-  for at, total in totals {
-    for k in 0..4 {
-      @colors[at][k] += rate * total.difference[k] / (total.weight + 0.000001)
-    }
-  }
-
-  var colors = replace(edit @colors, [])
-  @each_edge_pair((first, again) => { colors[again] = colors[first] })
-  @colors = colors
+  totals
 }
 
 // Calls `visit` with the place of each pixel that's stored again at a far edge, and of that copy.

@@ -28,6 +28,9 @@ pub const averaged_repeats = 32
 // A vote on a small tile takes in this much cloth, so that a flaw can't win it by chance.
 const voting_pixels = 1_500_000
 
+// By chance alone, the cloth falls on a tile less unevenly than this.
+const most_unevenness = 0.3
+
 // The differences in a cell aren't independent, so they say this much less than they seem to.
 const dependence = 16.0
 
@@ -179,6 +182,15 @@ pub fn Fit.agreed(self, picture: Picture, density: F64, by_pixel: Bool) -> Fit {
   fit
 }
 
+// Whether the cloth would fall evenly on a tile of this density. If the repeat is a whole number of
+// pixels, every repeat falls on the same few of a dense tile's. The rest could then hold anything,
+// such as a label that lay half a pixel along, and the tile would still match the picture.
+pub fn Fit.fills_tile(self, picture: Picture, density: F64) -> Bool {
+  var fit = Fit { ..self, tile: @tile.resampled(density) }
+  for edit node in fit.field.nodes { node.trust = 1.0 }
+  fit.tile.unevenness(picture, fit.sampled_cells(averaged_repeats)) <= most_unevenness
+}
+
 fn Fit.compare_all(self, picture: Picture) -> List<Comparison?> {
   parallel.filled_by(@field.nodes.size, at => @tile.compare(picture, @field.cell(at)))
 }
@@ -193,6 +205,11 @@ fn median_error(comparisons: [Comparison?]) -> F64 {
 // Averages about this many repeats' worth of cells, picked from all over the picture, into the
 // tile.
 pub fn Fit.average(edit self, picture: Picture, repeats: Int, rate: F32) {
+  cells = @sampled_cells(repeats)
+  @tile.average(picture, cells, rate, @outlier())
+}
+
+fn Fit.sampled_cells(self, repeats: Int) -> List<Cell> {
   cell_area = F64(least_spacing * least_spacing)
   wanted = max(F64(repeats * @tile.width * @tile.height) / cell_area, 200.0)
   share = wanted / @field.nodes.sum(node => node.trust)
@@ -201,7 +218,7 @@ pub fn Fit.average(edit self, picture: Picture, repeats: Int, rate: F32) {
     if F64(splitmix.mix(u64(at)) >> 40) < share * F64(1 << 24) { cells.push(@field.cell(at)) }
   }
 
-  @tile.average(picture, cells, rate, @outlier())
+  cells
 }
 
 fn Fit.trust(self, comparison: Comparison) -> F64 {

@@ -14,6 +14,7 @@ import ./proposals { Proposer }
 import ./pyramid { Pyramid }
 import ./rounding { to_repeat }
 import ./search { densities, likely_density }
+import ./tile { Tile }
 import ./tracking { Fit, follow }
 
 const most_rounds = 6
@@ -134,8 +135,14 @@ fn Attempt.run(self, cloth: Pyramid) -> Trial? {
     :pattern => min(if @candidate.lattice.narrowest() > 512.0 { 3 } else { 2 }, @candidate.level)
   }
 
-  rough = follow(cloth, @candidate, finest, line_allowance)
-  density = densities[likely_density(picture, rough)]
+  var rough = follow(cloth, @candidate, finest, line_allowance)
+  var density = densities[likely_density(picture, rough)]
+
+  // The sparser tile starts blank, since averaging wouldn't wear away all of a label's weave.
+  if density > 1.0 and not rough.fills_tile(picture, density) {
+    (rough.tile, density) = (Tile.new(picture, rough.tile.lattice), 1.0)
+  }
+
   Trial.of(self, cloth, rough.agreed(picture, density, by_pixel: finest == 0))
 }
 
