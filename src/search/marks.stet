@@ -83,9 +83,9 @@ pub fn Marks.are_blemishes(self, allows_flaw: Bool) -> Bool {
   // Most of a second line would fit in a label's box, and the rest might pass for specks.
   if @has_line(points) and (not allows_flaw or @has_line(without_flaw(points))) { return false }
   left = if allows_flaw {
-    min(without_flaw(without_label(points)).size, without_label(without_flaw(points)).size)
+    min(without_flaw(@without_label(points)).size, @without_label(without_flaw(points)).size)
   } else {
-    without_label(points).size
+    @without_label(points).size
   }
 
   F64(left) < most_specks * F64(max(@columns, @rows))
@@ -94,7 +94,7 @@ pub fn Marks.are_blemishes(self, allows_flaw: Bool) -> Bool {
 // If the solid marks are nearly all in one label, returns the pixels in and around them.
 pub fn Marks.label_pixels(self, shape: Shape) -> List<Int> {
   solid = @crowded(2, 25)
-  if 4 * without_label(@points(solid)).size >= solid.size { return [] }
+  if 4 * @without_label(@points(solid)).size >= solid.size { return [] }
   var is_label = List.filled(@is_marked.size, false)
   for near in solid.flat_map(at => @around(at, 4)) { is_label[near] = true }
   List
@@ -144,7 +144,7 @@ fn hundredths_along(normal: Vector, point: Vector) -> Int {
 }
 
 // Removes the points in the box that holds the most.
-fn without_label(points: [Vector]) -> List<Vector> {
+fn Marks.without_label(self, points: [Vector]) -> List<Vector> {
   var counts = List.filled(label_steps * label_steps, 0)
   for (x, y) in points.map(label_place) { counts[y * label_steps + x] += 1 }
   var most = 0, best = Area { left: 0, top: 0, right: 0, bottom: 0 }
@@ -160,9 +160,12 @@ fn without_label(points: [Vector]) -> List<Vector> {
     }
   }
 
+  // A label that fills the box is blurred past its edges in the smallest copy.
+  is_full = 4 * most * label_steps * label_steps >= 3 * best.size() * @is_marked.size
+  blur = Int(is_full)
   points.filter(point => {
     (x, y) = label_place(point)
-    not (best.left <= x < best.right and best.top <= y < best.bottom)
+    not (best.left - blur <= x < best.right + blur and best.top - blur <= y < best.bottom + blur)
   })
 }
 

@@ -27,6 +27,12 @@ test "noise, a flaw and a label aren't pattern" {
   expect is_only_weave([level, label], 240)
 }
 
+test "a label may be 40% of the cloth each way, but not half of it" {
+  (left, gray): (Int, u8) = (each(0, 41, 80), each(10, 240))
+  expect is_only_weave([(left, left + 3, 96, 80)], gray)
+  expect not is_only_weave([(left + 10, left + 10, 120, 100)], gray)
+}
+
 test "two lines, a broad band or scattered spots are pattern" {
   gray: u8 = each(10, 240)
   expect not is_only_weave([upright, level], gray)
