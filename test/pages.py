@@ -1,5 +1,6 @@
 """Makes whole pages, with lid, labels and bands, and reads the colors of the lengths made from them."""
 import concurrent.futures
+import math
 import operator
 import os
 
@@ -43,7 +44,42 @@ def scanned(rng, size, dpi, color_at):
     xs, ys = ([(n + 0.5) * 25.4 / each for n in range(round(side * each / 25.4))] for side, each in zip(size, dpi))
     for y in ys:
         row = [level for x in xs for level in color_at(x, y)]
-        yield bytes(map(CLIPPED.__getitem__, map(operator.add, row, rng.randbytes(len(row)).translate(NOISE))))
+        noisy = bytearray(map(CLIPPED.__getitem__, map(operator.add, row, rng.randbytes(len(row)).translate(NOISE))))
+        if len(row) == 4 * len(xs):
+            noisy[3::4] = row[3::4]
+        yield bytes(noisy)
+
+
+def on_lid(rng, page, size, lid, cloth, degrees=0):
+    """Lays a piece anywhere on a page. `cloth` gives its color from its own corner, or None where it's cut away."""
+    cos, sin = math.cos(math.radians(degrees)), math.sin(math.radians(degrees))
+    reach = [(one * cos + other * abs(sin)) / 2 for one, other in (size, size[::-1])]
+    middle = [rng.choice([half, rng.uniform(half, side - half)]) for half, side in zip(reach, page)]
+
+    def color_at(x, y):
+        x, y = x - middle[0], y - middle[1]
+        u, v = cos * x + sin * y + size[0] / 2, cos * y - sin * x + size[1] / 2
+        color = 0 <= u < size[0] and 0 <= v < size[1] and cloth(u, v)
+        return (*color, 255)[:len(lid)] if color else lid
+    return color_at
+
+
+def drawn_lid(rng):
+    """White, gray or black with any slight tint, or else clear with any hidden color."""
+    level = rng.choice([240, 240, 180, 100, 15, 0, None])
+    if level is None:
+        return (*drawn_color(rng), 0)
+    return tuple(level + rng.choice([0, 0, 12]) for _ in range(3))
+
+
+def shown_colors(rows, channels):
+    """A pixel that isn't opaque has no color."""
+    pixels = {row[at:at + channels] for row in rows for at in range(0, len(row), channels)}
+    return {tuple(pixel[:3]) if pixel[3:] in (b"", b"\xff") else None for pixel in pixels}
+
+
+def has_lid(colors, lid):
+    return None in colors or (len(lid) == 3 and any(is_near(color, lid, 24) for color in colors))
 
 
 def encode(name, rows, options="", dpi=(200, 200), channels=3):
