@@ -385,7 +385,12 @@ test "a length that's asked to be mirrored has only the swatch and its mirror im
     (restored, length) = mirror_scan(limit, "--length {height}px --width {width}px")
 
     // At a loose limit, an edge can become as plain as a lid.
-    cloth = if find_border(restored) is :lid(area) { restored.cropped(area) } else { restored }
+    cloth = if find_border(restored, limit) is :lid(area) {
+      restored.cropped(area)
+    } else {
+      restored
+    }
+
     expect length == reflections(cloth, width, height)
   })
 }

@@ -1,8 +1,9 @@
 // Plans a length of cloth from a swatch file.
 import ./length { Resolutions, lay_out, mirrored }
+import ./limit { Limits }
 import ./picture { Details, Picture, Scale, Shape }
 import ./repeat { Repeat }
-import ./search/lid { find_border }
+import ./search/lid { Border, find_border }
 import ./search/whole_pattern { whole_pattern }
 import ./sheet { Impossible, Request, Sheet, sheet_for }
 import ./swatch
@@ -27,14 +28,15 @@ pub fn plan(contents: Contents, request: Request, must_mirror: Bool = false) -> 
   scanned = contents.details.scale
   Sheet { shape, scale } = sheet_for(request, Sheet { shape: contents.shape, scale: scanned })
   resolutions = Resolutions { scan: resolution(scanned), length: resolution(scale) }
-  (source, is_mirrored) = source_of(swatch.picture_of(contents), must_mirror)
+  scan = swatch.picture_of(contents)
+  border = find_border(scan, Limits.from_stored(contents.limit).color)
+  (source, is_mirrored) = source_of(scan, border, must_mirror)
   repeat = lay_out(source.tile, source.layout, shape, resolutions) else fail Impossible.too_coarse
   Preview { shape, details: Details { ..contents.details, scale }, repeat, is_mirrored }
 }
 
 // The repeat to make a length from, and whether it's only the cloth's mirror images.
-fn source_of(take scan: Picture, must_mirror: Bool = false) -> (Repeat, Bool) {
-  border = find_border(scan)
+fn source_of(take scan: Picture, border: Border, must_mirror: Bool = false) -> (Repeat, Bool) {
   cloth = if border is :lid(area) { scan.cropped(area) } else { scan }
   if must_mirror { return (mirrored(cloth), true) }
   var pattern = whole_pattern(cloth)

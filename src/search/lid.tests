@@ -1,7 +1,10 @@
 import ../cloth { Cloth, noise, paint }
+import ../picture { Shape }
 
 const shape = Shape { width: 200, height: 160, channels: 3 }
 const woven = Cloth { shape, noise: 20 }
+
+fn border_of(picture: Picture) -> Border { find_border(picture, 0) }
 
 fn plain(gray: u8) -> Picture {
   Picture { shape, samples: List.filled(shape.sample_count(), gray) }
@@ -20,14 +23,14 @@ fn on_lid(gray: u8, is_cloth: fn(Int, Int) -> Bool) -> Picture {
 test "a white or a black lid is left out, on some sides or on all" {
   (left, top, right, bottom) = each((21, 30, 170, 139), (0, 0, 150, 160), (0, 45, 123, 160))
   picture = on_lid(each(245, 15), (x, y) => left <= x < right and top <= y < bottom)
-  :lid(area) = find_border(picture) else panic("the lid wasn't found")
+  :lid(area) = border_of(picture) else panic("the lid wasn't found")
   expect left <= area.left <= left + 12 and right - 12 <= area.right <= right
   expect top <= area.top <= top + 12 and bottom - 12 <= area.bottom <= bottom
 }
 
 test "cloth that lies askew is trimmed until no corner has lid in it" {
   picture = on_lid(245, is_askew_cloth)
-  :lid(area) = find_border(picture) else panic("the lid wasn't found")
+  :lid(area) = border_of(picture) else panic("the lid wasn't found")
   expect is_askew_cloth(each(area.left, area.right), each(area.top, area.bottom))
   expect area.width() >= 120 and area.height() >= 80
 }
@@ -36,31 +39,31 @@ fn is_askew_cloth(x: Int, y: Int) -> Bool { 20 <= x + y / 14 < 180 and 15 <= y -
 
 test "cloth that fills the scan has no border, even with a label in its corner" {
   var picture = woven.picture()
-  expect find_border(picture) is :absent
+  expect border_of(picture) is :absent
   paint(edit picture, 0, 0, 14, 12, 245)
-  expect find_border(picture) is :absent
-  expect find_border(noise(Shape { width: each(1, 200), height: 3, channels: 1 }, 1)) is :absent
+  expect border_of(picture) is :absent
+  expect border_of(noise(Shape { width: each(1, 200), height: 3, channels: 1 }, 1)) is :absent
 }
 
 test "smooth cloth isn't taken for the lid around its label, or around its stripes" {
   var labeled = plain(60), striped = plain(245)
   paint(edit labeled, 60, 50, 70, 50, 240)
   for x in 30..200 by 60 { paint(edit striped, x, 0, 4, 160, 30) }
-  expect find_border(labeled) is not :lid(_)
-  expect find_border(striped) is :absent
+  expect border_of(labeled) is not :lid(_)
+  expect border_of(striped) is :absent
 }
 
 test "a check on a ground like the lid's has a doubtful border" {
   var picture = plain(245)
   for x in 44..160 by 36 { paint(edit picture, x, 24, 4, 112, 30) }
   for y in 32..136 by 36 { paint(edit picture, 32, y, 128, 4, 30) }
-  expect find_border(picture) == :doubtful(Area { left: 40, top: 32, right: 152, bottom: 128 })
+  expect border_of(picture) == :doubtful(Area { left: 40, top: 32, right: 152, bottom: 128 })
 }
 
 test "the smooth, dark squares of a check aren't taken for wedges of lid" {
   var picture = woven.picture()
   for at in 0..9 { paint(edit picture, at % 3 * 68, at / 3 * 56, 16, 16, 20) }
-  expect find_border(picture) is not :lid(_)
+  expect border_of(picture) is not :lid(_)
 }
 
 test "a ground is only lid if its red, green and blue are within 20 levels" {
@@ -70,5 +73,47 @@ test "a ground is only lid if its red, green and blue are within 20 levels" {
     if picture.samples[3 * at..][..3] == [245, 245, 245] { picture.samples[3 * at + 2] = u8(blue) }
   }
 
-  expect if is_lid { find_border(picture) is :lid(_) } else { find_border(picture) is :absent }
+  expect if is_lid { border_of(picture) is :lid(_) } else { border_of(picture) is :absent }
+}
+
+type Rgb = [u8; 3]
+
+const white: Rgb = [245; 3]
+const black: Rgb = [15; 3]
+const red: Rgb = [185, 40, 40]
+
+fn painted(color_at: fn(Int, Int) -> Rgb) -> Picture {
+  Picture {
+    shape,
+    samples: List.filled_by(shape.sample_count(), at => color_at(at / 3 % 200, at / 600)[at % 3]),
+  }
+}
+
+fn is_piece(x: Int, y: Int) -> Bool { 20 <= x < 160 and 20 <= y < 140 }
+
+// That piece, less a sliver.
+const piece = Area { left: 28, top: 28, right: 152, bottom: 132 }
+
+test "a colored band isn't lid, however pale or dark it is" {
+  (lid, band): (Rgb, Rgb) = each((white, [245, 220, 222]), (black, [15, 18, 42]))
+  picture = painted((x, y) => if not is_piece(x, y) { lid } else if x < 40 { band } else { red })
+  expect find_border(picture, each(0, 16)) == :lid(piece)
+}
+
+test "a piece may differ by only 30 levels from a lid that's evenly lit" {
+  (lid, cloth): (Rgb, Rgb) = each((white, [215; 3]), (black, [45; 3]))
+  expect border_of(painted((x, y) => if is_piece(x, y) { cloth } else { lid })) == :lid(piece)
+}
+
+test "a clear ground is lid, whatever colors are hidden in it" {
+  var picture = noise(Shape { ..shape, channels: each(2, 4) }, 1)
+  for at in 0..shape.pixel_count() {
+    picture.samples[(at + 1) * picture.shape.channels - 1] = if is_piece(at % 200, at / 200) {
+      255
+    } else {
+      0
+    }
+  }
+
+  expect border_of(picture) == :lid(piece)
 }
