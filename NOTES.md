@@ -14,7 +14,8 @@
 4. A damaged file is refused. It never shows my customer the wrong cloth.
 5. A length shows the whole pattern of my cloth, straight, seamless and true to size, or tells me that
    it found no repeat. That's within the limits in README.md, under "What a length can find", and
-   unless I ask to have it mirrored. It never takes a close-up for a flaw or a label.
+   unless I ask to have it mirrored. It never takes a close-up for a flaw or a label. Within the rule
+   there for telling cloth from lid, it never shows the lid or a label in place of my cloth.
 6. A command never overwrites its input, or leaves half a file behind. `encode` never writes to a name
    that ends in `.png`, nor `restore` or `length` to one that ends in `.swatch`.
 7. Files that I've already made restore to the same pixels, and give the right lengths. One of over

@@ -29,7 +29,7 @@ pub fn plan(contents: Contents, request: Request, must_mirror: Bool = false) -> 
   Sheet { shape, scale } = sheet_for(request, Sheet { shape: contents.shape, scale: scanned })
   resolutions = Resolutions { scan: resolution(scanned), length: resolution(scale) }
   scan = swatch.picture_of(contents)
-  border = find_border(scan, Limits.from_stored(contents.limit).color)
+  border = find_border(scan, scanned, Limits.from_stored(contents.limit).color)
   (source, is_mirrored) = source_of(scan, border, must_mirror)
   repeat = lay_out(source.tile, source.layout, shape, resolutions) else fail Impossible.too_coarse
   Preview { shape, details: Details { ..contents.details, scale }, repeat, is_mirrored }

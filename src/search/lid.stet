@@ -1,55 +1,151 @@
-// Finds the cloth in a scan that also shows the scanner's lid.
+// Finds the cloth in a scan that also shows the scanner's lid, by the rule that README.md gives.
 import ../limit { Limit }
-import ../picture { Area, Picture }
+import ../picture { Area, Picture, Scale }
 import ./mask { Edge, Mask }
-import ./patches { Lid, Page, least_patches }
+import ./patches { Lid, Page, least_patches, quartile }
+
+// A piece is at least 50 mm each way, to the nearest millimeter. Anything less may be a label.
+const least_piece_mm = 49.5
+
+// Lid may reach this far into a cut edge, or beside one that's askew, this deep for its length.
+const deepest_notch_mm = 5.0
+const steepest_wedge = 0.25
 
 // The cloth is inside the area. A doubtful border may be lid, or the plain ground of a pattern.
 pub type Border = absent | lid(Area) | doubtful(Area)
 
+// What lies on some lid, in patches. `seen` has all that looks like that lid, and `own` has any
+// strays as lid too, if `is_alone`. `inner` is inside the piece's outline, and `outer` is around
+// it.
+type Piece {
+  page: read Page,
+  lid: Lid,
+  seen: Mask,
+  own: Mask,
+  is_alone: Bool,
+  is_big: Bool,
+  inner: Area,
+  outer: Area,
+}
+
 // `limit` is the one that the picture was restored to.
-pub fn find_border(picture: Picture, limit: Limit) -> Border {
-  page = Page.of(picture) else return :absent
-  (whole, lids) = (page.whole, page.lids(limit))
-  for lid in lids {
-    // Cloth that lies askew has wedges of lid along its sides, so this trims some cloth too.
-    mask = page.mask(lid)
-    inner = mask.trimmed(0.1)
-    if inner != whole and is_cloth(page, lid, mask, inner) { return :lid(less_sliver(page, inner)) }
+pub fn find_border(picture: Picture, scale: Scale?, limit: Limit) -> Border {
+  page = Page.of(picture, scale) else return :absent
+
+  // Smooth gray cloth in a corner can pass for lid too. The real lid surrounds more, or is
+  // smoother.
+  var best = Border.absent, best_rank = (false, 0, false)
+  for lid in page.lids(limit) {
+    piece = Piece.on(page, lid) else continue
+    border = piece.border()
+    rank = (border is :lid(_), piece.plain_edges(), page.is_woven(piece.inner, lid))
+    if border is not :absent and (best is :absent or rank > best_rank) {
+      (best, best_rank) = (border, rank)
+    }
+  }
+
+  best
+}
+
+// Returns none if there's too little of that lid to be a border.
+fn Piece.on(page: Page, lid: Lid) -> Piece? {
+  seen = page.mask(lid)
+  if Edge.all.all(edge => seen.share(edge.strip(page.whole)) <= 0.1) { return none }
+  alone = seen.one_piece()
+  is_alone = alone is not none
+  own = alone else seen
+  outline = own.filled()
+  is_big = [Edge.left, :top].all(edge => breadth_mm(page, lid, outline, edge) >= least_piece_mm)
+
+  // Cloth that lies askew has wedges of lid along its sides, so `inner` leaves out some cloth too.
+  Piece {
+    page,
+    lid,
+    seen,
+    own,
+    is_alone,
+    is_big,
+    inner: outline.trimmed(0.0),
+    outer: own.trimmed(0.99),
+  }
+}
+
+// How far it is across an outline from one edge. The upper quartile leaves out a loose thread.
+fn breadth_mm(page: Page, lid: Lid, outline: Mask, edge: Edge) -> F64 {
+  side = page.side
+  lengths = outline.spans(edge).map(span => {
+    // The patch at each end may be partly lid. If it's all that color, it may be rough cloth.
+    runs =
+      [edge, edge.opposite].map(end => page.lid_run(lid, page.in_pixels(span), end, side / 2, side))
+    F32(span.size() * side - runs.filter(run => run < side).sum())
+  })
+
+  if lengths.is_empty() { 0.0 } else { F64(quartile(lengths, 3)) / page.per_mm_from(edge) }
+}
+
+fn Piece.border(self) -> Border {
+  (whole, is_white) = (@page.whole, @lid.is_white_or_clear())
+  if @is_solid() {
+    // On white, a label is small and mostly smooth.
+    is_unlike_label = 4 * @inner.size() >= whole.size() or @page.is_woven(@inner, @lid)
+    if @is_big or (is_white and is_unlike_label) { return :lid(@less_sliver(@inner)) }
+    if not is_white { return :absent }
   }
 
   // Stripes can have a plain margin on two opposite sides, but not around a corner.
-  outer = page.mask(lids.first() else return :absent).trimmed(0.99)
-  is_cornered = outer.width() < whole.width() and outer.height() < whole.height()
-  if is_cornered and min(outer.width(), outer.height()) >= least_patches {
-    return :doubtful(less_sliver(page, outer))
-  }
-
-  :absent
+  if @is_cornered() and has_room(@outer) { :doubtful(@less_sliver(@outer)) } else { :absent }
 }
 
-// Whether an area is a piece of cloth on a lid, rather than a label or a motif on smooth cloth.
-fn is_cloth(page: Page, lid: Lid, mask: Mask, area: Area) -> Bool {
-  if min(area.width(), area.height()) < least_patches { return false }
-  if 10 * mask.cloth_in(area) < 6 * mask.cloth_in(page.whole) { return false }
+fn has_room(area: Area) -> Bool { min(area.width(), area.height()) >= least_patches }
+
+// How many of the page's edges are all lid.
+fn Piece.plain_edges(self) -> Int {
+  Edge.all.count(edge => @seen.share(edge.strip(@page.whole)) >= 0.9)
+}
+
+fn Piece.is_cornered(self) -> Bool {
+  @outer.width() < @page.whole.width() and @outer.height() < @page.whole.height()
+}
+
+// Whether it plainly differs from the lid, and isn't a pattern on a ground like that.
+fn Piece.is_solid(self) -> Bool {
+  whole = @page.whole
+  if not has_room(@inner) { return false }
+
+  // A narrow piece that lies askew loses much of itself, but one motif mustn't stand for several.
+  least_kept = if @is_alone { 0.25 } else { 0.6 }
+  if F64(@own.cloth_in(@inner)) < least_kept * F64(@own.cloth_in(whole)) { return false }
 
   // A white label inside looks like lid too. Any other color that's also inside is the pattern's,
-  // unless it's along the whole of an edge.
-  plain_edges = Edge.all.count(edge => mask.share(edge.strip(page.whole)) >= 0.9)
-  is_white = lid.is_white_or_clear()
-  most_inside = if plain_edges > 0 { 0.25 } else if is_white { 0.1 } else { 0.005 }
-  if mask.share(area) >= most_inside { return false }
+  // unless it's along the whole of an edge. Even then it may be just one more of the stripes.
+  inside = @seen.share(@inner)
+  if @plain_edges() == 0 {
+    return @has_only_wedges() and inside < if @lid.is_white_or_clear() { 0.1 } else { 0.005 }
+  }
 
-  // A label is small and mostly smooth. A cloth's own plain stripe runs along only one edge.
-  is_woven = page.is_woven(area, lid)
-  is_large = 4 * area.size() >= page.whole.size()
-  if is_large { is_woven or is_white or plain_edges >= 2 } else { is_woven and is_white }
+  inside < if @is_cornered() or @seen.lid_in(whole) > 2 * @seen.lid_in(@inner) { 0.25 } else { 0.1 }
+}
+
+// Whether the lid is too shallow for a label in the corner, which would take a band away with it.
+fn Piece.has_only_wedges(self) -> Bool {
+  whole = @page.whole
+  Edge.all.all(edge => {
+    (from, to) = (edge.strip(whole), edge.strip(@inner))
+    depth = if edge.is_upright { to.left - from.left } else { to.top - from.top }
+    F64(depth.abs() * @page.side) <= @deepest_lid(whole, edge)
+  })
+}
+
+// How many pixels in from an edge of an area lid may reach, given two patches to spare.
+fn Piece.deepest_lid(self, area: Area, edge: Edge) -> F64 {
+  notch = deepest_notch_mm * @page.per_mm_from(edge) + F64(2 * @page.side)
+  max(notch, steepest_wedge * F64(@page.side * @seen.lid_in(edge.strip(area))))
 }
 
 // Returns pixels. Each edge loses two more patches, for the cloth's cut edge and its shadow, or a
 // sliver of lid.
-fn less_sliver(page: Page, area: Area) -> Area {
+fn Piece.less_sliver(self, area: Area) -> Area {
   var less = area
   for edge in Edge.all { less = edge.cut(less, 2) }
-  page.in_pixels(less)
+  @page.in_pixels(less)
 }

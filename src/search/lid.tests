@@ -4,7 +4,10 @@ import ../picture { Shape }
 const shape = Shape { width: 200, height: 160, channels: 3 }
 const woven = Cloth { shape, noise: 20 }
 
-fn border_of(picture: Picture) -> Border { find_border(picture, 0) }
+// A pixel is half a millimeter.
+const scale = Scale { across: 2000, down: 2000, is_metric: true }
+
+fn border_of(picture: Picture) -> Border { find_border(picture, scale, 0) }
 
 fn plain(gray: u8) -> Picture {
   Picture { shape, samples: List.filled(shape.sample_count(), gray) }
@@ -79,8 +82,10 @@ test "a ground is only lid if its red, green and blue are within 20 levels" {
 type Rgb = [u8; 3]
 
 const white: Rgb = [245; 3]
+const mid_gray: Rgb = [128; 3]
 const black: Rgb = [15; 3]
 const red: Rgb = [185, 40, 40]
+const navy: Rgb = [30, 40, 100]
 
 fn painted(color_at: fn(Int, Int) -> Rgb) -> Picture {
   Picture {
@@ -97,7 +102,7 @@ const piece = Area { left: 28, top: 28, right: 152, bottom: 132 }
 test "a colored band isn't lid, however pale or dark it is" {
   (lid, band): (Rgb, Rgb) = each((white, [245, 220, 222]), (black, [15, 18, 42]))
   picture = painted((x, y) => if not is_piece(x, y) { lid } else if x < 40 { band } else { red })
-  expect find_border(picture, each(0, 16)) == :lid(piece)
+  expect find_border(picture, scale, each(0, 16)) == :lid(piece)
 }
 
 test "a piece may differ by only 30 levels from a lid that's evenly lit" {
@@ -116,4 +121,57 @@ test "a clear ground is lid, whatever colors are hidden in it" {
   }
 
   expect border_of(picture) == :lid(piece)
+}
+
+test "on gray or black, a piece is cloth if it's 50 mm each way, and a label if it isn't" {
+  (lid, left) = (each(mid_gray, black), each(0..4))
+  (width, height) = each((100, 100), (98, 140), (180, 98))
+  picture = painted((x, y) => if 0 <= x - left < width and 7 <= y < 7 + height { red } else { lid })
+  expect if min(width, height) == 100 {
+    border_of(picture) is :lid(_)
+  } else {
+    border_of(picture) is :absent
+  }
+}
+
+test "a scan with no physical scale counts as 200 dpi" {
+  side = each(386, 394)
+  large = Shape { width: 420, height: 420, channels: 1 }
+  var picture = Picture { shape: large, samples: List.filled(large.sample_count(), u8(15)) }
+  paint(edit picture, 9, 14, side, side, 130)
+  border = find_border(picture, each(none, Scale { ..scale, is_metric: false }), 0)
+  expect if side == 394 { border is :lid(_) } else { border is :absent }
+}
+
+test "a band is kept though a stripe like the lid parts it from the rest" {
+  lid = each(white, mid_gray)
+  picture = painted((x, y) => if not is_piece(x, y) or 32 <= x < 52 {
+    lid
+  } else if x < 32 {
+    red
+  } else {
+    navy
+  })
+
+  expect border_of(picture) == :lid(piece)
+}
+
+test "a label in the corner doesn't cost the cloth a band" {
+  picture = painted((x, y) => if x < 82 and y < 50 { white } else if y < 40 { red } else { navy })
+  expect border_of(picture) is :absent
+}
+
+test "a stray label, specks and a loose thread don't count as part of a piece" {
+  picture = painted((x, y) => {
+    is_stray = (x >= 170 and y >= 120) or (x % 70 == 9 and y % 70 == 9) or (x == 90 and y >= 140)
+    if is_piece(x, y) or is_stray { red } else { black }
+  })
+
+  expect border_of(picture) == :lid(piece)
+}
+
+test "white cloth in the corner isn't taken for the lid around a black one" {
+  (cloth, lid) = each((white, black), (black, white))
+  picture = painted((x, y) => if x < 184 and y < 104 { cloth } else { lid })
+  expect border_of(picture) == :lid(Area { left: 8, top: 8, right: 176, bottom: 96 })
 }

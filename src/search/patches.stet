@@ -1,7 +1,8 @@
 // A scan in small squares, and what the scanner's lid may look like in it.
 import parallel
 import ../limit { Limit }
-import ../picture { Area, Picture, Shape }
+import ../picture { Area, Picture, Scale, Shape, meters_per_inch }
+import ../vector { Vector }
 import ./mask { Edge, Mask, places }
 import ./tile { Color }
 
@@ -22,6 +23,12 @@ const tint_shading = F32(12)
 // Allowing for any more error than this would make most cloth look like lid.
 const loosest_limit = 16
 
+// A scan with no physical scale counts as having this one.
+const assumed_dpi = 200.0
+
+// However large the page is, a patch is no wider than this, unless it would have too few pixels.
+const widest_patch_mm = 1.25
+
 // A piece of cloth is at least this many patches on a side.
 pub const least_patches = 8
 
@@ -31,18 +38,23 @@ data Patch { color: Color, roughness: F32 }
 // `limit` is how far the coding may have moved each of its samples.
 pub type Lid { usual: Patch, limit: F32, shading: F32 = lid_shading }
 
-// A picture in patches of `side` pixels. `whole` is counted in patches.
+// A picture in patches of `side` pixels. `whole` is counted in patches, and `per_mm` in pixels.
 pub type Page {
   picture: read Picture,
+  per_mm: Vector,
   pub readonly side: Int,
   pub readonly whole: Area,
   patches: List<Patch>,
 }
 
 // Returns none if the picture is too small to show both lid and cloth.
-pub fn Page.of(picture: Picture) -> Page? {
+pub fn Page.of(picture: Picture, scale: Scale?) -> Page? {
   Shape { width, height, .. } = picture.shape
-  side = max(max(width, height) / 256, 4)
+  assumed = assumed_dpi / meters_per_inch
+  (across, down) = scale?.pixels_per_meter() else (assumed, assumed)
+  per_mm = Vector { x: across, y: down }.times(0.001)
+  widest = (widest_patch_mm * min(per_mm.x, per_mm.y)).to_int() else panic("a scale has 32 bits")
+  side = max(min(max(width, height) / 256, widest), 4)
   (columns, rows) = (width / side, height / side)
   if min(columns, rows) < least_patches { return none }
   whole = Area { left: 0, top: 0, right: columns, bottom: rows }
@@ -50,7 +62,7 @@ pub fn Page.of(picture: Picture) -> Page? {
     Patch.of(picture, at % columns * side, at / columns * side, side)
   })
 
-  Page { picture, side, whole, patches }
+  Page { picture, per_mm, side, whole, patches }
 }
 
 // The color that's hidden in a clear pixel doesn't count.
@@ -161,4 +173,21 @@ pub fn Page.in_pixels(self, area: Area) -> Area {
     right: area.right * @side,
     bottom: area.bottom * @side,
   }
+}
+
+// How many pixels there are in a millimeter, going in from an edge.
+pub fn Page.per_mm_from(self, edge: Edge) -> F64 {
+  if edge.is_upright { @per_mm.x } else { @per_mm.y }
+}
+
+// How many pixels of the lid's color there are in a line that goes in from an edge of an area, up
+// to `most`. The line is `along` from the area's top or left. All of these are in pixels.
+pub fn Page.lid_run(self, lid: Lid, pixels: Area, edge: Edge, along: Int, most: Int) -> Int {
+  for depth in 0..most {
+    Area { left, top, .. } = edge.strip(edge.cut(pixels, depth))
+    (x, y) = if edge.is_upright { (left, top + along) } else { (left + along, top) }
+    if not lid.has_color(shown_color(@picture, x, y)) { return depth }
+  }
+
+  most
 }
