@@ -39,9 +39,15 @@ pub fn plan(contents: Contents, request: Request, must_mirror: Bool = false) -> 
 fn source_of(take scan: Picture, border: Border, must_mirror: Bool = false) -> (Repeat, Bool) {
   cloth = if border is :lid(area) { scan.cropped(area) } else { scan }
   if must_mirror { return (mirrored(cloth), true) }
-  var pattern = whole_pattern(cloth)
-  if pattern is none and border is :doubtful(area) { pattern = whole_pattern(cloth.cropped(area)) }
-  if pattern is some(repeat) { (repeat, false) } else { (mirrored(cloth), true) }
+  if border is :doubtful(areas) {
+    for area in areas {
+      if whole_pattern(cloth.cropped(area)) is some(repeat) { return (repeat, false) }
+    }
+  } else if whole_pattern(cloth) is some(repeat) {
+    return (repeat, false)
+  }
+
+  (mirrored(cloth), true)
 }
 
 // With no physical scale, the length's pixels are the scan's, but their proportions still say which

@@ -44,6 +44,8 @@ def drawn(seed):
     """A check, a check on a ground like the lid, or bands that a stripe like the lid may part."""
     rng, kind = random.Random(seed), ["check", "bands", "own ground"][seed % 3]
     page, dpi = rng.choice([((210, 297), (100, 100)), ((130, 160), (100, 200)), ((105, 130), None)])
+    if kind == "own ground":  # README.md warns that so bold a weave may be mirrored at 100 dpi.
+        page, dpi = (130, 160), (200, 200)
     lid = drawn_lid(rng) if kind != "own ground" else (rng.choice([240, 130, 15]),) * 3
     one, other = drawn_color(rng, lid), drawn_color(rng, lid)
     size, degrees = [rng.choice([50, rng.uniform(50, 85)]) for _ in page], rng.choice([0, rng.uniform(-10, 10)])

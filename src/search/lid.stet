@@ -11,8 +11,9 @@ const least_piece_mm = 49.5
 const deepest_notch_mm = 5.0
 const steepest_wedge = 0.25
 
-// The cloth is inside the area. A doubtful border may be lid, or the plain ground of a pattern.
-pub type Border = absent | lid(Area) | doubtful(Area)
+// With `lid`, the cloth is inside the area. A doubtful border may be lid, or the plain ground of a
+// pattern, and has the areas in which to look for that pattern, with the likeliest first.
+pub type Border = absent | lid(Area) | doubtful(List<Area>)
 
 // What lies on some lid, in patches. `seen` has all that looks like that lid, and `own` has any
 // strays as lid too, if `is_alone`. `inner` is inside the piece's outline, and `outer` is around
@@ -93,7 +94,31 @@ fn Piece.border(self) -> Border {
   }
 
   // Stripes can have a plain margin on two opposite sides, but not around a corner.
-  if @is_cornered() and has_room(@outer) { :doubtful(@less_sliver(@outer)) } else { :absent }
+  if @outer == whole or not has_room(@outer) { return :absent }
+  is_broad = [Edge.left, :top].all(edge => {
+    F64(edge.breadth(@outer) * @page.side) >= least_piece_mm * @page.per_mm_from(edge)
+  })
+
+  is_parted = @own.spans(:left).size < @outer.height() or @own.spans(:top).size < @outer.width()
+  if not (is_broad or is_white) or not (@is_cornered() or (is_broad and not is_parted)) {
+    return :absent
+  }
+
+  :doubtful(@likely_areas(is_broad))
+}
+
+// `is_broad` says that the pattern reaches too far to be a label's.
+fn Piece.likely_areas(self, is_broad: Bool) -> List<Area> {
+  var areas: List<Area> = [@less_sliver(@outer)]
+  is_askew = 20 * @inner.size() < 19 * @outer.size()
+  if @is_alone and is_broad and is_askew and has_room(@inner) { areas.push(@less_sliver(@inner)) }
+
+  // A search of the whole page would leave a small piece out as a label, and find only plain lid.
+  is_large = 4 * @outer.size() >= @page.whole.size()
+  if is_broad and not is_large { return areas }
+
+  // Around a label, or separate motifs, the ground is most likely the cloth's.
+  if @is_alone and is_large { areas + [@page.all_pixels()] } else { [@page.all_pixels()] + areas }
 }
 
 fn has_room(area: Area) -> Bool { min(area.width(), area.height()) >= least_patches }

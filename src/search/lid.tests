@@ -60,7 +60,9 @@ test "a check on a ground like the lid's has a doubtful border" {
   var picture = plain(245)
   for x in 44..160 by 36 { paint(edit picture, x, 24, 4, 112, 30) }
   for y in 32..136 by 36 { paint(edit picture, 32, y, 128, 4, 30) }
-  expect border_of(picture) == :doubtful(Area { left: 40, top: 32, right: 152, bottom: 128 })
+  :doubtful(areas) = border_of(picture) else panic("it should be doubtful")
+  expect areas.first() == Area { left: 40, top: 32, right: 152, bottom: 128 }
+  expect areas.last() == Area { left: 0, top: 0, right: 200, bottom: 160 }
 }
 
 test "the smooth, dark squares of a check aren't taken for wedges of lid" {

@@ -166,6 +166,10 @@ pub fn Page.is_woven(self, area: Area, lid: Lid) -> Bool {
   2 * places(area, @whole).count(at => @patches[at].roughness > smoothest) > area.size()
 }
 
+pub fn Page.all_pixels(self) -> Area {
+  Area { left: 0, top: 0, right: @picture.shape.width, bottom: @picture.shape.height }
+}
+
 pub fn Page.in_pixels(self, area: Area) -> Area {
   Area {
     left: area.left * @side,
