@@ -385,7 +385,7 @@ test "a length that's asked to be mirrored has only the swatch and its mirror im
     (restored, length) = mirror_scan(limit, "--length {height}px --width {width}px")
 
     // At a loose limit, an edge can become as plain as a lid.
-    cloth = if find_border(restored, scale, limit) is :lid(area) {
+    cloth = if find_border(restored, scale, limit) is :lid(area, _) {
       restored.cropped(area)
     } else {
       restored

@@ -36,18 +36,23 @@ pub fn plan(contents: Contents, request: Request, must_mirror: Bool = false) -> 
 }
 
 // The repeat to make a length from, and whether it's only the cloth's mirror images.
-fn source_of(take scan: Picture, border: Border, must_mirror: Bool = false) -> (Repeat, Bool) {
-  cloth = if border is :lid(area) { scan.cropped(area) } else { scan }
-  if must_mirror { return (mirrored(cloth), true) }
-  if border is :doubtful(areas) {
-    for area in areas {
-      if whole_pattern(cloth.cropped(area)) is some(repeat) { return (repeat, false) }
-    }
-  } else if whole_pattern(cloth) is some(repeat) {
-    return (repeat, false)
-  }
+fn source_of(scan: Picture, border: Border, must_mirror: Bool = false) -> (Repeat, Bool) {
+  if not must_mirror and pattern_in(scan, border) is some(repeat) { return (repeat, false) }
+  (if border is :lid(clean, _) { mirrored(scan.cropped(clean)) } else { mirrored(scan) }, true)
+}
 
-  (mirrored(cloth), true)
+fn pattern_in(scan: Picture, border: Border) -> Repeat? {
+  match border {
+    :absent => whole_pattern(scan)
+    :lid(_, searched) => whole_pattern(scan.cropped(searched))
+    :doubtful(areas) => {
+      for area in areas {
+        if whole_pattern(scan.cropped(area)) is some(repeat) { return repeat }
+      }
+
+      none
+    }
+  }
 }
 
 // With no physical scale, the length's pixels are the scan's, but their proportions still say which

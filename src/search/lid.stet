@@ -11,9 +11,10 @@ const least_piece_mm = 49.5
 const deepest_notch_mm = 5.0
 const steepest_wedge = 0.25
 
-// With `lid`, the cloth is inside the area. A doubtful border may be lid, or the plain ground of a
-// pattern, and has the areas in which to look for that pattern, with the likeliest first.
-pub type Border = absent | lid(Area) | doubtful(List<Area>)
+// With `lid`, `clean` is all cloth. `searched` may keep some lid at its rim, rather than lose a
+// repeat. A doubtful border may be lid, or the plain ground of a pattern, and has the areas in
+// which to look for that pattern, with the likeliest first.
+pub type Border = absent | lid(clean: Area, searched: Area) | doubtful(List<Area>)
 
 // What lies on some lid, in patches. `seen` has all that looks like that lid, and `own` has any
 // strays as lid too, if `is_alone`. `inner` is inside the piece's outline, and `outer` is around
@@ -39,7 +40,7 @@ pub fn find_border(picture: Picture, scale: Scale?, limit: Limit) -> Border {
   for lid in page.lids(limit) {
     piece = Piece.on(page, lid) else continue
     border = piece.border()
-    rank = (border is :lid(_), piece.plain_edges(), page.is_woven(piece.inner, lid))
+    rank = (border is :lid(_, _), piece.plain_edges(), page.is_woven(piece.inner, lid))
     if border is not :absent and (best is :absent or rank > best_rank) {
       (best, best_rank) = (border, rank)
     }
@@ -59,6 +60,7 @@ fn Piece.on(page: Page, lid: Lid) -> Piece? {
   is_big = [Edge.left, :top].all(edge => breadth_mm(page, lid, outline, edge) >= least_piece_mm)
 
   // Cloth that lies askew has wedges of lid along its sides, so `inner` leaves out some cloth too.
+  // A notch in a corner is left to go with the teeth.
   Piece {
     page,
     lid,
@@ -66,9 +68,15 @@ fn Piece.on(page: Page, lid: Lid) -> Piece? {
     own,
     is_alone,
     is_big,
-    inner: outline.trimmed(0.0),
+    inner: outline.trimmed(0.0, notch_depth(page)),
     outer: own.trimmed(0.99),
   }
+}
+
+// In patches.
+fn notch_depth(page: Page) -> Int {
+  pixels = deepest_notch_mm * min(page.per_mm_from(:left), page.per_mm_from(:top))
+  (pixels.to_int() else panic("a scale has 32 bits")) / page.side
 }
 
 // How far it is across an outline from one edge. The upper quartile leaves out a loose thread.
@@ -89,7 +97,7 @@ fn Piece.border(self) -> Border {
   if @is_solid() {
     // On white, a label is small and mostly smooth.
     is_unlike_label = 4 * @inner.size() >= whole.size() or @page.is_woven(@inner, @lid)
-    if @is_big or (is_white and is_unlike_label) { return :lid(@less_sliver(@inner)) }
+    if @is_big or (is_white and is_unlike_label) { return @less_teeth() }
     if not is_white { return :absent }
   }
 
@@ -143,7 +151,12 @@ fn Piece.is_solid(self) -> Bool {
 
   // A white label inside looks like lid too. Any other color that's also inside is the pattern's,
   // unless it's along the whole of an edge. Even then it may be just one more of the stripes.
-  inside = @seen.share(@inner)
+  var core = @inner
+  for edge in Edge.all {
+    core = edge.cut(core, min(notch_depth(@page), edge.breadth(@inner) / 6))
+  }
+
+  inside = @seen.share(core)
   if @plain_edges() == 0 {
     return @has_only_wedges() and inside < if @lid.is_white_or_clear() { 0.1 } else { 0.005 }
   }
@@ -155,8 +168,7 @@ fn Piece.is_solid(self) -> Bool {
 fn Piece.has_only_wedges(self) -> Bool {
   whole = @page.whole
   Edge.all.all(edge => {
-    (from, to) = (edge.strip(whole), edge.strip(@inner))
-    depth = if edge.is_upright { to.left - from.left } else { to.top - from.top }
+    depth = edge.place(@inner) - edge.place(whole)
     F64(depth.abs() * @page.side) <= @deepest_lid(whole, edge)
   })
 }
@@ -165,6 +177,42 @@ fn Piece.has_only_wedges(self) -> Bool {
 fn Piece.deepest_lid(self, area: Area, edge: Edge) -> F64 {
   notch = deepest_notch_mm * @page.per_mm_from(edge) + F64(2 * @page.side)
   max(notch, steepest_wedge * F64(@page.side * @seen.lid_in(edge.strip(area))))
+}
+
+fn Piece.less_teeth(self) -> Border {
+  // Near a corner, the gaps between one edge's teeth would pass for deep ones in the next. So each
+  // edge is measured along its middle first, and then along all that the others leave of it.
+  (pixels, bare) = (@page.in_pixels(@inner), @less_sliver(@inner))
+  var middle = bare, rough = bare, clean = bare, searched = bare
+  for edge in Edge.all { middle = edge.cut(middle, edge.breadth(pixels) / 5) }
+  for edge in Edge.all { rough = edge.cut(rough, @teeth_depth(edge, middle)) }
+  for edge in Edge.all {
+    depth = @teeth_depth(edge, rough)
+    clean = edge.cut(clean, depth)
+
+    // The cloth's own threads may have the lid's color, so what was found needn't be teeth.
+    if @seen.share(edge.strip(@inner)) > @seen.share(@inner) + 0.1 {
+      searched = edge.cut(searched, depth)
+    }
+  }
+
+  :lid(clean, searched)
+}
+
+// How many pixels the lid's color reaches in from an edge, beside some area of pixels, if that's
+// more than a sliver. It can't cross a colored band, so none is lost with it.
+fn Piece.teeth_depth(self, edge: Edge, beside: Area) -> Int {
+  pixels = @page.in_pixels(@inner)
+  start = edge.beside.place(beside) - edge.beside.place(pixels)
+  most = @deepest_lid(@inner, edge).to_int_clamped(0, edge.breadth(pixels) / 5)
+  var deepest = 0
+  for along in start..start + edge.beside.breadth(beside) {
+    // A longer run is the cloth's own stripe.
+    run = @page.lid_run(@lid, pixels, edge, along, most + 1)
+    if run <= most { deepest = max(deepest, run) }
+  }
+
+  if deepest < @page.side { 0 } else { deepest }
 }
 
 // Returns pixels. Each edge loses two more patches, for the cloth's cut edge and its shadow, or a

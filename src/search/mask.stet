@@ -8,11 +8,16 @@ const most_strays = 3
 // `counts` has how many patches of lid are above and to the left of each corner of a patch.
 pub type Mask { whole: Area, counts: List<Int> }
 
-pub table Edge | is_upright: Bool | opposite: Edge {
-  left         | true             | :right
-  top          | false            | :bottom
-  right        | true             | :left
-  bottom       | false            | :top
+pub table Edge | is_upright: Bool | opposite: Edge | beside: Edge {
+  left         | true             | :right         | :top
+  top          | false            | :bottom        | :left
+  right        | true             | :left          | :top
+  bottom       | false            | :top           | :left
+}
+
+// The column or row at this edge of an area.
+pub fn Edge.place(self, area: Area) -> Int {
+  if @is_upright { @strip(area).left } else { @strip(area).top }
 }
 
 // How far it is across an area, going in from this edge.
@@ -28,6 +33,11 @@ pub fn Edge.strip(self, area: Area) -> Area {
     :right => Area { ..area, left: area.right - 1 }
     :bottom => Area { ..area, top: area.bottom - 1 }
   }
+}
+
+// That strip, less some of each end.
+fn Edge.middle(self, area: Area, ends: Int) -> Area {
+  @beside.cut(@beside.opposite.cut(@strip(area), ends), ends)
 }
 
 // The area with some depth taken off this edge.
@@ -73,12 +83,17 @@ pub fn Mask.cloth_in(self, area: Area) -> Int { area.size() - @lid_in(area) }
 // How much of an area looks like lid, from 0 to 1.
 pub fn Mask.share(self, area: Area) -> F64 { F64(@lid_in(area)) / F64(area.size()) }
 
-// Takes off the edge with the most lid, until none has more than this share of it.
-pub fn Mask.trimmed(self, most: F64) -> Area {
+// Takes off the edge with the most lid, until none has more than this share of it. Lid that's
+// within `corner` of a corner doesn't count.
+pub fn Mask.trimmed(self, most: F64, corner: Int = 0) -> Area {
   var area = @whole
   while area.size() > 0 {
-    worst = Edge.all.max_by(edge => @share(edge.strip(area))) else panic("there are edges")
-    if @share(worst.strip(area)) <= most { break }
+    ends = min(corner, min(area.width(), area.height()) / 6)
+    (worst, share) = Edge.all
+        .map(edge => (edge, @share(edge.middle(area, ends))))
+        .max_by(pair => pair.1)
+      else panic("there are edges")
+    if share <= most { break }
     area = worst.cut(area, 1)
   }
 
@@ -154,10 +169,9 @@ pub fn Mask.one_piece(self) -> Mask? {
 // Of each line of patches that goes in from an edge, the part from its first cloth to its last, if
 // it has any.
 pub fn Mask.spans(self, edge: Edge) -> List<Area> {
-  beside: Edge = if edge.is_upright { :top } else { :left }
   var spans = List<Area>()
-  for line in 0..beside.breadth(@whole) {
-    var span = beside.strip(beside.cut(@whole, line))
+  for line in 0..edge.beside.breadth(@whole) {
+    var span = edge.beside.strip(edge.beside.cut(@whole, line))
     if @cloth_in(span) == 0 { continue }
     for end in [edge, edge.opposite] {
       while @cloth_in(end.strip(span)) == 0 { span = end.cut(span, 1) }
