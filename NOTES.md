@@ -1,9 +1,8 @@
 # Notes
 
 ## Open questions
-- **When a name tips a file over `--max-size`, should the limit rise, or the size be refused?** A name
-  mustn't change the limit, but rule 9 counts its bytes. Where the file fits without its name and not
-  with it, the limit rises for now, never past my worst, and the summary gives it.
+- **Should an output that's a link be judged by its target's name?** For now only the name that I typed
+  counts, so `encode` to a link called `out.swatch` replaces the `navy.png` that it leads to.
 
 ## Rules that must always hold
 1. No pixel that my customer sees is further from my scan than the limit that the summary gives for
@@ -56,6 +55,9 @@
 - Cloth with two long flaws is mirrored, with the message.
 - The restored swatch keeps any lid. A mirrored length leaves it out, unless it's like the cloth's
   own ground.
+- A piece's 50 mm is measured to the nearest millimeter, and takes in its teeth.
+- A label, a loose thread or dust on the lid beside the piece is left out with the lid. Something that
+  runs along most of the piece's side is kept, since it may be a band.
 - A mirrored length uses only the first 524,288 pixels of a side.
 - A length's default width is the whole swatch's, with any lid.
 - A length has no seams inside it, but needn't tile with itself. Its size matters more.
@@ -65,8 +67,6 @@
   hidden file, until that output is next saved.
 - An output that rule 6 allows replaces any file of that name. It can't be a pipe or a device, apart
   from /dev/null.
-- Only the ending of the name that I typed counts. An output that's a link is followed, whatever its
-  target is called.
 - A size has only digits and perhaps a point before its unit, so `+2MB`, `2e6B`, `2 MB` and `2mb` are
   malformed.
 - A size can be refused although a limit below my worst would have fitted, since not all are tried.
@@ -75,6 +75,7 @@
   only the few that say where it is.
 - The summary's `coding:` and `bytes:` lines leave out the close-ups and the name, and `file:` counts
   them.
+- Where a name tips a file over `--max-size`, the limit rises, never past my worst.
 - Whatever follows `--name` is the name, even if it starts with a dash. One that isn't UTF-8 is refused.
 - A name may be all spaces, or have invisible characters such as marks of direction. They're printed
   as they are.

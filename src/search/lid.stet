@@ -73,7 +73,7 @@ fn Piece.on(page: Page, lid: Lid) -> Piece? {
   }
 }
 
-// In patches.
+// The deepest notch, counted in patches.
 fn notch_depth(page: Page) -> Int {
   pixels = deepest_notch_mm * min(page.per_mm_from(:left), page.per_mm_from(:top))
   (pixels.to_int() else panic("a scale has 32 bits")) / page.side
